@@ -1,0 +1,58 @@
+// The shape of a single-V groove at one place on the seam.
+//
+// Heights are measured up from the underside of the plates, and offsets to the right from the
+// middle of the root gap. Lengths are whole micrometers and areas are whole square micrometers, so
+// that the plan's rules can be kept exactly.
+
+// The ranges below are as wide as exact arithmetic in an Int allows.
+pub type Length = Int where 0 <= it <= 1_000_000
+pub type Height = Int where 0 <= it <= 2_000_000  // A plate and its reinforcement.
+pub type Area = Int where 0 <= it <= 100_000_000_000_000
+
+// How far a bevel leans outward while it rises by `slope_rise`. The limit is a little over 80°.
+pub type Slope = Int where 0 <= it <= 600_000
+pub const slope_rise = 100_000
+
+pub data Groove {
+  thickness: Length,
+  root_face: Length,
+  gap: Length,
+  left_slope: Slope,
+  right_slope: Slope,
+} where root_face <= thickness
+
+// A stretch across the groove, between two offsets.
+pub data Span { left: Int, right: Int }
+
+pub fn Span.width(self) -> Int { @right - @left }
+
+// Returns how much of the bevel's height lies below `height`.
+fn Groove.bevel_below(self, height: Height) -> Length {
+  height.clamp(@root_face, @thickness) - @root_face
+}
+
+// Returns the two walls at this height. They go straight up from the plate's surface, so the cap is
+// as wide as the groove's mouth.
+pub fn Groove.walls_at(self, height: Height) -> Span {
+  claim result.right - result.left >= @gap
+  claim -7_000_000 <= result.left <= 0 <= result.right <= 7_000_000
+
+  rise = @bevel_below(height)
+  Span {
+    left: -(@gap / 2) - @left_slope * rise / slope_rise,
+    right: @gap - @gap / 2 + @right_slope * rise / slope_rise,
+  }
+}
+
+// Returns the area between the walls, from the underside of the plates up to this height.
+pub fn Groove.area_below(self, height: Height) -> Area {
+  // Each bevel adds a triangle, and a rectangle on top of that above the plate's surface.
+  rise = @bevel_below(height)
+  above = max(height - @thickness, 0)
+  flare = (@left_slope + @right_slope) * (rise * (rise + 2 * above))
+  @gap * height + flare / (2 * slope_rise)
+}
+
+pub fn Groove.area_between(self, bottom: Height, top: Height) -> Int {
+  @area_below(top) - @area_below(bottom)
+}
