@@ -1,0 +1,78 @@
+// Generates a seam whose root gap and bevels wander smoothly along its length.
+import random
+import extra/perlin
+import ./groove { Groove, Length, Slope, slope_rise }
+
+// A distance along the seam, in micrometers.
+pub type Distance = Int where 1 <= it <= 1_000_000_000_000
+
+// One plate's bevel, in hundredths of a degree from upright.
+pub type Angle = Int where 0 <= it <= 8_000
+
+// The joint as it's drawn, and how far the fitted plates may stray from that.
+pub data Joint {
+  length: Distance,
+  spacing: Distance,     // From one station to the next.
+  wavelength: Distance,  // Roughly, from one widest place to the next.
+  thickness: Length,
+  root_face: Length,
+  gap: Length,
+  gap_wander: Length,
+  bevel: Angle,
+  bevel_wander: Angle,
+}
+  where root_face <= thickness,
+    gap_wander <= gap,
+    gap + gap_wander <= 1_000_000,
+    bevel_wander <= bevel,
+    bevel + bevel_wander <= 8_000
+
+// A place on the seam where the groove is measured and the beads are planned.
+pub data Station { position: Int, left_bevel: Angle, right_bevel: Angle, groove: Groove }
+
+// One smooth, random curve: a line through a field of noise.
+type Wander { noise: perlin.Noise, start: F64, lane: F64 }
+
+fn Wander.new(edit rng: random.Rng, wavelength: Distance) -> Wander {
+  // The second octave adds the small ripples of a cut edge to the long waves of a bowed plate.
+  grid_spacing = F64(wavelength)
+  noise = perlin.Noise { grid_spacing, seed: rng.next(), octaves: 2, gain: 0.2 }
+
+  // The noise is 0 on its grid, so a line from the origin would start every seam at nominal size.
+  Wander { noise, start: rng.float() * grid_spacing, lane: rng.float() * grid_spacing }
+}
+
+// Returns how far the curve strays at this position, if it may stray by `tolerance` either way.
+fn Wander.offset(self, position: Int, tolerance: Length) -> Int {
+  sample = @noise.sample(@start + F64(position), @lane)
+  (sample * F64(tolerance)).round().to_int(-tolerance, tolerance)
+    else panic("noise is between -1 and 1")
+}
+
+fn slope_of(bevel: Angle) -> Slope {
+  slope = (F64(bevel) / 100.0).to_radians().tan() * F64(slope_rise)
+  slope.round().to_int(0, 600_000) else panic("the tangent of 80° is under 6")
+}
+
+// Returns a station at each multiple of the spacing, and one at the seam's end.
+pub fn generate(joint: Joint, seed: u64) -> List<Station> {
+  var rng = random.new(seed)
+  gap = Wander.new(edit rng, joint.wavelength)
+  left = Wander.new(edit rng, joint.wavelength)
+  right = Wander.new(edit rng, joint.wavelength)
+
+  List.filled_by(joint.length.ceil_div(joint.spacing) + 1, index => {
+    position = min(index * joint.spacing, joint.length)
+    left_bevel = joint.bevel + left.offset(position, joint.bevel_wander)
+    right_bevel = joint.bevel + right.offset(position, joint.bevel_wander)
+    groove = Groove {
+      thickness: joint.thickness,
+      root_face: joint.root_face,
+      gap: joint.gap + gap.offset(position, joint.gap_wander),
+      left_slope: slope_of(left_bevel),
+      right_slope: slope_of(right_bevel),
+    }
+
+    Station { position, left_bevel, right_bevel, groove }
+  })
+}
