@@ -1,0 +1,57 @@
+// Finds how high a layer has to be, at one station, for its beads to have an allowed area.
+import ./groove { Area, Groove, Height }
+
+// The heights that a layer's top may have at one station, and the one that it should be nearest.
+pub data Window { low: Height, aim: Height, high: Height } where low <= aim <= high
+
+// A range of areas, which includes both its ends. It's empty if `least` is above `most`.
+pub data AreaRange { least: Int, most: Int }
+
+pub fn AreaRange.has(self, area: Int) -> Bool { @least <= area <= @most }
+
+// Returns the lowest height from `low` to `high` that has at least `area` below it, or `high + 1`
+// if there's none.
+fn first_height_holding(groove: Groove, low: Height, high: Height, area: Int) -> Int {
+  require low <= high
+  claim low <= result <= high + 1
+  claim if result > low { groove.area_below(result - 1) < area }
+  claim if result <= high { groove.area_below(result) >= area }
+
+  var from: Int = low, to: Int = high + 1
+  while from < to {
+    invariant low <= from <= to <= high + 1
+    invariant if from > low { groove.area_below(from - 1) < area }
+    invariant if to <= high { groove.area_below(to) >= area }
+
+    middle = (from + to) / 2
+    if groove.area_below(middle) >= area { to = middle } else { from = middle + 1 }
+  }
+
+  from
+}
+
+// Returns the top nearest to the window's aim that gives a layer an area in `allowed`, or none if
+// no height in the window does.
+pub fn nearest_top(groove: Groove, bottom: Height, window: Window, allowed: AreaRange) -> Height? {
+  claim if result is some(top) {
+    window.low <= top <= window.high
+      and allowed.least <= groove.area_between(bottom, top) <= allowed.most
+  }
+
+  below = groove.area_below(bottom)
+  at_aim = groove.area_between(bottom, window.aim)
+  top = if at_aim < allowed.least {
+    first_height_holding(groove, window.aim, window.high, below + allowed.least)
+  } else if at_aim > allowed.most {
+    first_height_holding(groove, window.low, window.aim, below + allowed.most + 1) - 1
+  } else {
+    window.aim
+  }
+
+  // One micrometer of height can step over a very narrow range of areas.
+  if window.low <= top <= window.high and allowed.has(groove.area_between(bottom, top)) {
+    top
+  } else {
+    none
+  }
+}
