@@ -1,4 +1,8 @@
-// A recipe that the tests of several modules start from.
+// What the tests of several modules start from.
+import ./fit { Window }
+import ./groove { Groove }
+import ./layer { Site }
+import ./process { Process }
 import ./seam { Joint }
 
 pub const joint = Joint {
@@ -11,4 +15,30 @@ pub const joint = Joint {
   gap_wander: 1_500,
   bevel: 3_000,
   bevel_wander: 400,
+}
+
+pub const arc_process = Process {
+  min_area: 16_000_000,
+  max_area: 22_000_000,
+  layer: 3_000,
+  min_layer: 1_500,
+  max_layer: 6_500,
+  cap_height: 1_500,
+  max_reinforcement: 3_000,
+}
+
+// Returns square grooves with these widths in millimeters. A layer there should be 2 mm high, and
+// may be out by `slack` micrometers either way.
+pub fn square_sites(widths: [Int], slack: Int) -> List<Site> {
+  widths.map(width => Site {
+    groove: Groove {
+      thickness: 10_000,
+      root_face: 0,
+      gap: width * 1_000,
+      left_slope: 0,
+      right_slope: 0,
+    },
+    bottom: 0,
+    window: Window { low: 2_000 - slack, aim: 2_000, high: 2_000 + slack },
+  })
 }

@@ -1,0 +1,74 @@
+// One layer of the weld, along the whole seam.
+import ./beads { Count, Fill }
+import ./fit { Window, nearest_top }
+import ./groove { Groove, Height }
+import ./process { Process }
+
+// The room for a new layer at one station: what it lies on, and where its top may be.
+pub data Site { groove: Groove, bottom: Height, window: Window }
+
+// Returns the layer's top at a station where its count goes from `before` to `after`, or none if
+// the beads can't be kept in range there.
+pub fn Site.top_for(self, process: Process, before: Count, after: Count) -> Height? {
+  nearest_top(@groove, @bottom, @window, process.layer_areas(before, after))
+}
+
+// A layer has a Fill for each station.
+pub data Layer { fills: List<Fill> }
+
+// From this station on, the layer has `after` beads in place of `before`.
+pub data Breakpoint { station: Size, before: Count, after: Count }
+
+// Says that each bead is in range, if this layer is split into `count` of them.
+pub spec fn is_in_range(groove: Groove, fill: Fill, count: Int, process: Process) -> Bool {
+  count * process.min_area <= groove.area_between(fill.bottom, fill.top) <= count * process.max_area
+}
+
+// Lays a layer with these counts, or returns none if they don't fit at some station.
+pub fn Layer.lay(sites: [Site], counts: [Count], process: Process) -> Layer? {
+  require counts.size == sites.size
+  claim if result is some(layer) {
+    layer.fills.size == sites.size and every index, fill in layer.fills {
+      fill.count == counts[index]
+        and fill.bottom == sites[index].bottom
+        and sites[index].window.low <= fill.top <= sites[index].window.high
+        and is_in_range(sites[index].groove, fill, fill.count, process)
+        and is_in_range(sites[index].groove, fill, counts[max(index - 1, 0)], process)
+    }
+  }
+
+  var fills = List<Fill>()
+  for index, site in sites {
+    top = try site.top_for(process, counts[max(index - 1, 0)], counts[index])
+    fills.push(Fill { bottom: site.bottom, top, count: counts[index] })
+  }
+
+  Layer { fills }
+}
+
+// Lists the places where the number of beads changes, in order along the seam.
+pub fn Layer.breakpoints(self) -> List<Breakpoint> {
+  // Each breakpoint is a real change, and gives the counts on either side of it.
+  claim every point in result {
+    1 <= point.station < @fills.size
+      and point.before == @fills[point.station - 1].count
+      and point.after == @fills[point.station].count
+      and point.before != point.after
+  }
+
+  // The count changes nowhere else.
+  claim every station in 1..@fills.size {
+    @fills[station].count == @fills[station - 1].count
+      or any point in result { point.station == station }
+  }
+
+  claim every index in 1..result.size { result[index - 1].station < result[index].station }
+
+  var points = List<Breakpoint>()
+  for station in 1..@fills.size {
+    (before, after) = (@fills[station - 1].count, @fills[station].count)
+    if before != after { points.push(Breakpoint { station, before, after }) }
+  }
+
+  points
+}

@@ -1,0 +1,32 @@
+import ./samples { square_sites }
+
+fn tops(widths: [Int], counts: [Count]) -> List<Height>? {
+  layer = try Layer.lay(square_sites(widths, 500), counts, samples.arc_process)
+  layer.fills.map(fill => fill.top)
+}
+
+test "a layer sinks where the groove is wide, and rises where it's narrow" {
+  expect tops([8, 10, 11, 12, 7], [1, 1, 1, 1, 1]) == [2_000, 2_000, 2_000, 1_833, 2_286]
+}
+
+test "the old count and the new one both fit at a breakpoint" {
+  // Four beads would be level at 40 mm, but three can't fill more than 66 mm².
+  expect tops([30, 40, 40], [3, 4, 4]) == [2_000, 1_650, 2_000]
+
+  // One bead is at most 22 mm², and two are at least 32 mm².
+  expect tops([10, 16], [1, 2]) is none
+}
+
+test "counts that don't fit are refused" { expect tops([10, 15], [1, 1]) is none }
+
+fn layer_with(counts: [Count]) -> Layer {
+  Layer { fills: counts.map(count => Fill { bottom: 0, top: 1, count }) }
+}
+
+test "each change of count is a breakpoint" {
+  expect layer_with([3, 3, 3]).breakpoints().is_empty()
+  expect layer_with([3, 4, 4, 3]).breakpoints() == [
+    Breakpoint { station: 1, before: 3, after: 4 },
+    Breakpoint { station: 3, before: 4, after: 3 },
+  ]
+}

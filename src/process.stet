@@ -1,0 +1,23 @@
+// What the welding process can do, and how the weld has to be finished.
+import ./beads { Count }
+import ./fit { AreaRange }
+import ./groove { Length }
+
+pub type BeadArea = Int where 10_000 <= it <= 100_000_000_000
+pub type LayerThickness = Length where it >= 1
+
+pub data Process {
+  min_area: BeadArea,
+  max_area: BeadArea,
+  layer: LayerThickness,  // The thickness that the planner prefers.
+  min_layer: LayerThickness,
+  max_layer: LayerThickness,
+  cap_height: Length,  // This and the reinforcement are measured from the plate's surface.
+  max_reinforcement: Length,
+} where min_area <= max_area, min_layer <= layer <= max_layer, cap_height <= max_reinforcement
+
+// Returns the areas that a layer may have at a station where its count goes from `before` to
+// `after`. The beads that end there and the beads that start there both have to be in range.
+pub fn Process.layer_areas(self, before: Count, after: Count) -> AreaRange {
+  AreaRange { least: max(before, after) * @min_area, most: min(before, after) * @max_area }
+}
