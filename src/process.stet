@@ -16,6 +16,9 @@ pub data Process {
   max_reinforcement: Length,
 } where min_area <= max_area, min_layer <= layer <= max_layer, cap_height <= max_reinforcement
 
+// Returns the bead area that leaves the most room to grow and to shrink.
+pub fn Process.middle_area(self) -> BeadArea { (@min_area + @max_area) / 2 }
+
 // Returns the areas that a layer may have at a station where its count goes from `before` to
 // `after`. The beads that end there and the beads that start there both have to be in range.
 pub fn Process.layer_areas(self, before: Count, after: Count) -> AreaRange {
