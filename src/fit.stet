@@ -11,7 +11,7 @@ pub fn AreaRange.has(self, area: Int) -> Bool { @least <= area <= @most }
 
 // Returns the lowest height from `low` to `high` that has at least `area` below it, or `high + 1`
 // if there's none.
-fn first_height_holding(groove: Groove, low: Height, high: Height, area: Int) -> Int {
+pub fn first_height_holding(groove: Groove, low: Height, high: Height, area: Int) -> Int {
   require low <= high
   claim low <= result <= high + 1
   claim if result > low { groove.area_below(result - 1) < area }

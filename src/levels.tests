@@ -1,0 +1,26 @@
+import ./samples { arc_process }
+
+test "the number of layers that's nearest the preferred thickness is tried first" {
+  // The cap is 11.5 to 13 mm high, and layers are 1.5 to 6.5 mm thick.
+  expect layer_counts(10_000, arc_process) == [4, 3, 5, 2, 6, 7, 8]
+
+  thick_layers = Process { ..arc_process, min_layer: 6_000, layer: 6_000 }
+  expect layer_counts(7_000, thick_layers).is_empty()
+}
+
+test "a level holds a whole number of mid-sized beads, and the last one is the cap" {
+  square = Groove { thickness: 10_500, root_face: 0, gap: 10_000, left_slope: 0, right_slope: 0 }
+
+  // An even share is 3 mm, or 30 mm², which is nearest to two beads of 19 mm².
+  expect level(square, 0, 3, arc_process) == 3_800
+  expect level(square, 9_000, 0, arc_process) == 12_000
+}
+
+test "a window leaves room for the layers above" {
+  expect window(10_000, 0, 3_000, 3, arc_process) == Window { low: 1_500, aim: 3_000, high: 6_500 }
+  expect window(10_000, 0, 3_000, 1, arc_process) == Window { low: 5_000, aim: 5_000, high: 6_500 }
+  expect window(10_000, 0, 3_000, 7, arc_process) == Window { low: 1_500, aim: 2_500, high: 2_500 }
+  expect window(10_000, 9_000, 11_500, 0, arc_process)
+    == Window { low: 11_500, aim: 11_500, high: 13_000 }
+  expect window(10_000, 0, 3_000, 0, arc_process) is none
+}

@@ -1,0 +1,82 @@
+// Stacks layers from the root to the cap.
+import ./counts
+import ./groove { Groove, Height }
+import ./layer { Layer, Site }
+import ./levels
+import ./process { Process }
+import ./seam { Distance, Station }
+
+pub type Plan {
+  pub readonly stations: List<Station>,
+  pub readonly process: Process,
+  pub readonly layers: List<Layer>,  // From the root up.
+}
+
+pub type NoPlan =
+  | layers_miss_cap  // No number of layers of an allowed thickness ends in the cap.
+  | stuck(layer: Size, station: Size)  // This is where the most promising try ended.
+
+// Returns a plan with as near to the preferred layer thickness as it can find.
+pub fn Plan.new(take stations: List<Station>, spacing: Distance, process: Process) -> Plan {
+  require stations.size > 0
+
+  var first_failure: NoPlan? = none
+  for layer_count in levels.layer_counts(stations[0].groove.thickness, process) {
+    layers = stack(stations, spacing, layer_count, process) catch failure {
+      if first_failure is none { first_failure = failure }
+      continue
+    }
+
+    return Plan { stations, process, layers }
+  }
+
+  fail first_failure else NoPlan.layers_miss_cap
+}
+
+fn stack(
+  stations: [Station],
+  spacing: Distance,
+  layer_count: Int,
+  process: Process,
+) -> List<Layer> {
+  var layers = List<Layer>(), bottoms: List<Height> = List.filled(stations.size, 0)
+  for index in 0..layer_count {
+    sites = sites_on(stations, bottoms, layer_count - index - 1, process)
+    chosen = counts.choose(sites, process, spacing) catch stuck {
+      fail NoPlan.stuck(index, stuck.station)
+    }
+
+    layer = Layer.lay(sites, chosen, process) else panic("the counts were chosen to fit")
+    bottoms = layer.fills.map(fill => fill.top)
+    layers.push(layer)
+  }
+
+  layers
+}
+
+// Returns the room for the next layer at each station.
+fn sites_on(
+  stations: [Station],
+  bottoms: [Height],
+  layers_above: Size,
+  process: Process,
+) -> List<Site> {
+  average_bottom = bottoms.sum() / bottoms.size
+  level = levels.level(average_groove(stations), average_bottom, layers_above, process)
+
+  List.filled_by(stations.size, index => {
+    (groove, bottom) = (stations[index].groove, bottoms[index])
+    window = levels.window(groove.thickness, bottom, level, layers_above, process)
+      else panic("each layer leaves room for those above it")
+    Site { groove, bottom, window }
+  })
+}
+
+fn average_groove(stations: [Station]) -> Groove {
+  Groove {
+    ..stations[0].groove,
+    gap: stations.sum(each => each.groove.gap) / stations.size,
+    left_slope: stations.sum(each => each.groove.left_slope) / stations.size,
+    right_slope: stations.sum(each => each.groove.right_slope) / stations.size,
+  }
+}

@@ -1,0 +1,58 @@
+import ./samples { arc_process }
+import ./seam { Joint }
+
+fn plan_for(joint: Joint, process: Process, seed: u64 = 1) -> Plan {
+  Plan.new(seam.generate(joint, seed), joint.spacing, process)
+}
+
+// A square groove that's 6 mm wide all along, with the cap 12 mm up.
+const square = Joint {
+  ..samples.joint,
+  length: 20_000,
+  thickness: 10_500,
+  gap: 6_000,
+  gap_wander: 0,
+  bevel: 0,
+  bevel_wander: 0,
+}
+
+test "a square groove takes a stack of single beads" {
+  // Three beads of 19 mm² leave 15 mm², so the last one is 16 mm² and stands above the cap height.
+  plan = plan_for(square, arc_process)
+  expect plan.layers.map(layer => layer.fills[0].top) == [3_167, 6_334, 9_501, 12_168]
+  expect plan.layers.all(layer => layer.fills.all(fill => fill.count == 1))
+}
+
+test "another number of layers is tried if the preferred one doesn't fit" {
+  // Four beads of 23 mm² would pass the reinforcement.
+  process = Process { ..arc_process, min_area: 23_000_000, max_area: 25_000_000 }
+  expect plan_for(square, process).layers.size == 3
+}
+
+test "a groove that can't be filled is refused" {
+  expect plan_for(Joint { ..square, gap: 0 }, arc_process) fails :stuck(0, 0)
+  expect plan_for(square, Process {
+    ..arc_process,
+    layer: 5_000,
+    min_layer: 5_000,
+    max_layer: 5_000,
+  }) fails :layers_miss_cap
+}
+
+type Plate = Int where 16 <= it <= 60
+
+test "an ordinary seam always has a plan" (seed: u64, plate: Plate) {
+  joint = Joint { ..samples.joint, thickness: plate * 1_000, spacing: 25_000 }
+  plan = plan_for(joint, arc_process, seed)
+  for index, station in plan.stations {
+    var height = 0
+    for layer in plan.layers {
+      fill = layer.fills[index]
+      expect fill.bottom == height and 1_500 <= fill.top - height <= 6_500
+      expect 16_000_000 <= fill.bead_area(station.groove) <= 22_000_000
+      height = fill.top
+    }
+
+    expect 1_500 <= height - joint.thickness <= 3_000
+  }
+}
