@@ -6,8 +6,9 @@
 - **What is "the groove's width" above the plate?** It's taken as the width of the groove's mouth,
   so the cap doesn't spread onto the plate.
 - **What happens between two stations?** The plan only gives numbers at stations. A count holds from
-  its breakpoint up to the next one, so both the old count and the new one have to fit at a
-  breakpoint. That's stricter than the spec's words, and can rule out a plan for a narrow area range.
+  its breakpoint up to the next one. A breakpoint is *flush* if the old count would also be in range
+  at its station. Otherwise it's a *step*: the layer's surface jumps there, as it must when one
+  bead of at most 22 mm² becomes two of at least 16. The planner avoids steps, but allows them.
 
 ## Rules that must always hold
 1. The number of beads in a layer changes only at a breakpoint that the plan lists, and it does

@@ -4,6 +4,7 @@
 // cost, and this finds the cheapest sequence of counts for the whole seam (Viterbi's algorithm).
 // Rounding at each station would make the count flicker wherever the groove is near a threshold.
 import ./beads { Count, Fill }
+import ./groove { Height }
 import ./layer { Site }
 import ./process { Process }
 import ./seam { Distance }
@@ -12,11 +13,14 @@ import ./seam { Distance }
 // layer from being 0.1 mm out of level for 50 mm.
 const breakpoint_cost = 5.0
 
+// A breakpoint that leaves a step in the layer's surface is a last resort.
+const step_cost = 1_000.0
+
 // A bead that's twice the middle area counts as this many millimeters out of level. That's just
 // enough to settle ties in favor of beads that have room to spare.
 const off_middle_weight = 0.001
 
-// No counts keep the layer's beads in range from the seam's start to this station.
+// No count keeps the layer's beads in range at this station.
 pub data Stuck { station: Size }
 
 // Returns the fewest and the most beads that are worth trying. Every station's ideal count is
@@ -30,48 +34,68 @@ fn counts_to_try(sites: [Site], process: Process) -> (Count, Count) {
   (max(fewest, 1), most + 1)
 }
 
-// Returns the cost of going from `before` beads to `after` at this site, or none if they don't fit.
-fn step_cost(site: Site, process: Process, spacing: Distance, before: Count, after: Count) -> F64? {
-  top = try site.top_for(process, before, after)
-  area = Fill { bottom: site.bottom, top, count: after }.bead_area(site.groove)
+// Returns the cost of having `count` beads up to this top, until the next station.
+fn stretch_cost(site: Site, top: Height, count: Count, process: Process, spacing: Distance) -> F64 {
+  area = Fill { bottom: site.bottom, top, count }.bead_area(site.groove)
   off_level = F64((top - site.window.aim).abs()) / 1_000.0
   off_middle = (F64(area) / F64(process.middle_area()) - 1.0).abs()
-
-  cost = (off_level + off_middle_weight * off_middle) * F64(spacing) / 1_000.0
-  if before == after { cost } else { cost + breakpoint_cost }
+  (off_level + off_middle_weight * off_middle) * F64(spacing) / 1_000.0
 }
 
-// Returns a count for each site. From one site to the next, it changes by one bead at most.
-pub fn choose(sites: [Site], process: Process, spacing: Distance) -> List<Count> {
-  (fewest, most) = counts_to_try(sites, process)
-  choices = most - fewest + 1
+// The cheapest known way to have `count` beads at a station. `from` is the position of the route
+// that it extends, among those of the station before.
+data Route { count: Count, cost: F64, from: Size }
 
-  // For each count, `costs` has the cheapest way to have it at the latest site, and `changes` has
-  // the change that this way made at that site. They're indexed by the count less `fewest`.
-  var costs = List.filled(choices, 0.0), changes = List<List<i8>>()
-  for station, site in sites {
-    var next_costs = List.filled(choices, F64.infinity()), made = List.filled(choices, i8(0))
-    for to in 0..choices {
-      for from in max(to - 1, 0)..min(to + 2, choices) {
-        if station == 0 and from != to { continue }
-        step = step_cost(site, process, spacing, fewest + from, fewest + to) else continue
-        if costs[from] + step < next_costs[to] {
-          next_costs[to] = costs[from] + step
-          made[to] = i8(to - from)
-        }
+// Returns the cheapest route to `count` beads at this site, or none if they don't fit.
+fn best_route(
+  earlier: [Route],
+  site: Site,
+  count: Count,
+  process: Process,
+  spacing: Distance,
+) -> Route? {
+  own_cost = stretch_cost(site, try site.top_for(process, count), count, process, spacing)
+  if earlier.is_empty() { return Route { count, cost: own_cost, from: 0 } }
+
+  var best: Route? = none
+  for from, route in earlier {
+    cost = route.cost
+      + if route.count == count {
+        own_cost
+      } else if site.flush_top(process, route.count, count) is some(top) {
+        breakpoint_cost + stretch_cost(site, top, count, process, spacing)
+      } else {
+        step_cost + own_cost
       }
-    }
 
-    if next_costs.all(cost => cost == F64.infinity()) { fail Stuck { station } }
-    costs = next_costs
-    changes.push(made)
+    if best is some(known) and known.cost <= cost { continue }
+    best = Route { count, cost, from }
   }
 
-  var choice: Int = costs.find_min_by(cost => cost) else panic("there's a count to try")
+  best
+}
+
+// Returns a count for each site.
+pub fn choose(sites: [Site], process: Process, spacing: Distance) -> List<Count> {
+  (fewest, most) = counts_to_try(sites, process)
+
+  var routes_by_station = List<List<Route>>(), routes = List<Route>()
+  for station, site in sites {
+    var extended = List<Route>()
+    for count in fewest..=most {
+      if best_route(routes, site, count, process, spacing) is some(route) { extended.push(route) }
+    }
+
+    if extended.is_empty() { fail Stuck { station } }
+    routes = extended
+    routes_by_station.push(routes)
+  }
+
+  var at = routes.find_min_by(route => route.cost) else panic("a seam has stations")
   var counts = List<Count>()
-  for made in reverse changes {
-    counts.push(fewest + choice)
-    choice -= made[choice]
+  for choices in reverse routes_by_station {
+    counts.push(choices[at].count)
+    at = choices[at].from
   }
 
   counts.reversed()

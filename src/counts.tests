@@ -24,7 +24,15 @@ test "of two counts that fit, the one with more room to spare is taken" {
   expect counts_for([56, 56], 0) == [6, 6] and counts_for([65, 65], 0) == [7, 7]
 }
 
-test "a failure names the first station that no count can reach" {
+test "a step is made only where no flush change would do" {
+  expect counts_for([9, 10, 17, 18], 0) == [1, 1, 2, 2]
+  expect counts_for([10, 56, 10], 0) == [1, 6, 1]
+
+  // Three beads can't reach the fourth station, so the fourth bead starts a station early.
+  expect counts_for([26, 26, 26, 46, 46], 500) == [3, 3, 4, 4, 4]
+}
+
+test "a failure names the first station that no count fits" {
   expect counts_for([9, 10, 13, 10], 0) fails Stuck { station: 2 }
   expect counts_for([2, 10], 500) fails Stuck { station: 0 }
 }
@@ -32,16 +40,10 @@ test "a failure names the first station that no count can reach" {
 type Width = Int where 6 <= it <= 40
 type Slack = Int where 0 <= it <= 1_000
 
-test "counts are found just when some would fit" (widths: [Width; 3], slack: Slack) {
+test "counts are found just when some would fit" (widths: [Width; 5], slack: Slack) {
   sites = square_sites(widths.map(width => Int(width)), slack)
-  var is_possible = false
-  for first in 1..=8 {
-    for second in max(first - 1, 1)..=first + 1 {
-      for third in max(second - 1, 1)..=second + 1 {
-        if Layer.lay(sites, [first, second, third], arc_process) is not none { is_possible = true }
-      }
-    }
-  }
+  tried: List<Count> = [1, 2, 3, 4, 5, 6, 7, 8]
+  is_possible = sites.all(site => tried.any(count => site.top_for(arc_process, count) is not none))
 
   counts = choose(sites, arc_process, 10_000) catch _ {
     expect not is_possible

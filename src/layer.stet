@@ -7,9 +7,14 @@ import ./process { Process }
 // The room for a new layer at one station: what it lies on, and where its top may be.
 pub data Site { groove: Groove, bottom: Height, window: Window }
 
-// Returns the layer's top at a station where its count goes from `before` to `after`, or none if
-// the beads can't be kept in range there.
-pub fn Site.top_for(self, process: Process, before: Count, after: Count) -> Height? {
+// Returns the layer's top if it has `count` beads here, or none if they can't be in range.
+pub fn Site.top_for(self, process: Process, count: Count) -> Height? {
+  @flush_top(process, count, count)
+}
+
+// Returns a top that suits both counts, so that the layer can change from one to the other here
+// without a step in its surface.
+pub fn Site.flush_top(self, process: Process, before: Count, after: Count) -> Height? {
   nearest_top(@groove, @bottom, @window, process.layer_areas(before, after))
 }
 
@@ -19,9 +24,10 @@ pub data Layer { fills: List<Fill> }
 // From this station on, the layer has `after` beads in place of `before`.
 pub data Breakpoint { station: Size, before: Count, after: Count }
 
-// Says that each bead is in range, if this layer is split into `count` of them.
-pub spec fn is_in_range(groove: Groove, fill: Fill, count: Int, process: Process) -> Bool {
-  count * process.min_area <= groove.area_between(fill.bottom, fill.top) <= count * process.max_area
+// Says that an exactly equal share of the layer's area is within the process's range.
+pub spec fn is_in_range(groove: Groove, fill: Fill, process: Process) -> Bool {
+  area = groove.area_between(fill.bottom, fill.top)
+  fill.count * process.min_area <= area <= fill.count * process.max_area
 }
 
 // Lays a layer with these counts, or returns none if they don't fit at some station.
@@ -32,15 +38,15 @@ pub fn Layer.lay(sites: [Site], counts: [Count], process: Process) -> Layer? {
       fill.count == counts[index]
         and fill.bottom == sites[index].bottom
         and sites[index].window.low <= fill.top <= sites[index].window.high
-        and is_in_range(sites[index].groove, fill, fill.count, process)
-        and is_in_range(sites[index].groove, fill, counts[max(index - 1, 0)], process)
+        and is_in_range(sites[index].groove, fill, process)
     }
   }
 
   var fills = List<Fill>()
   for index, site in sites {
-    top = try site.top_for(process, counts[max(index - 1, 0)], counts[index])
-    fills.push(Fill { bottom: site.bottom, top, count: counts[index] })
+    (before, count) = (counts[max(index - 1, 0)], counts[index])
+    top = try (site.flush_top(process, before, count) else site.top_for(process, count))
+    fills.push(Fill { bottom: site.bottom, top, count })
   }
 
   Layer { fills }

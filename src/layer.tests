@@ -9,12 +9,12 @@ test "a layer sinks where the groove is wide, and rises where it's narrow" {
   expect tops([8, 10, 11, 12, 7], [1, 1, 1, 1, 1]) == [2_000, 2_000, 2_000, 1_833, 2_286]
 }
 
-test "the old count and the new one both fit at a breakpoint" {
+test "a breakpoint is flush if it can be, and otherwise a step" {
   // Four beads would be level at 40 mm, but three can't fill more than 66 mm².
   expect tops([30, 40, 40], [3, 4, 4]) == [2_000, 1_650, 2_000]
 
   // One bead is at most 22 mm², and two are at least 32 mm².
-  expect tops([10, 16], [1, 2]) is none
+  expect tops([10, 16], [1, 2]) == [2_000, 2_000]
 }
 
 test "counts that don't fit are refused" { expect tops([10, 15], [1, 1]) is none }

@@ -29,6 +29,12 @@ test "another number of layers is tried if the preferred one doesn't fit" {
   expect plan_for(square, process).layers.size == 3
 }
 
+test "a thin plate goes from one cap bead to two, though no height suits both" {
+  plan = plan_for(Joint { ..samples.joint, thickness: 6_000 }, arc_process)
+  expect plan.layers.size == 2
+  expect plan.layers[1].breakpoints().any(point => point.before == 1 and point.after == 2)
+}
+
 test "a groove that can't be filled is refused" {
   expect plan_for(Joint { ..square, gap: 0 }, arc_process) fails :stuck(0, 0)
   expect plan_for(square, Process {
@@ -39,7 +45,7 @@ test "a groove that can't be filled is refused" {
   }) fails :layers_miss_cap
 }
 
-type Plate = Int where 16 <= it <= 60
+type Plate = Int where 12 <= it <= 60
 
 test "an ordinary seam always has a plan" (seed: u64, plate: Plate) {
   joint = Joint { ..samples.joint, thickness: plate * 1_000, spacing: 25_000 }

@@ -19,8 +19,7 @@ pub data Process {
 // Returns the bead area that leaves the most room to grow and to shrink.
 pub fn Process.middle_area(self) -> BeadArea { (@min_area + @max_area) / 2 }
 
-// Returns the areas that a layer may have at a station where its count goes from `before` to
-// `after`. The beads that end there and the beads that start there both have to be in range.
+// Returns the areas of a layer that either `before` or `after` beads could fill equally well.
 pub fn Process.layer_areas(self, before: Count, after: Count) -> AreaRange {
   AreaRange { least: max(before, after) * @min_area, most: min(before, after) * @max_area }
 }
