@@ -8,9 +8,8 @@ import ./report
 import ./seam
 
 fn run(options: Options) {
-  joint = options.joint()
-  stations = seam.generate(joint, options.seed)
-  io.with_stdout(add => add(report.text(joint, options.seed, stations)))
+  generated = seam.generate(options.joint(), options.seed)
+  io.with_stdout(add => add(report.text(generated)))
 }
 
 fn main() -> u8 {

@@ -4,10 +4,10 @@ import ./groove { Groove, Height }
 import ./layer { Layer, Site }
 import ./levels
 import ./process { Process }
-import ./seam { Distance, Station }
+import ./seam { Seam, Station }
 
 pub type Plan {
-  pub readonly stations: List<Station>,
+  pub readonly seam: Seam,
   pub readonly process: Process,
   pub readonly layers: List<Layer>,  // From the root up.
 }
@@ -17,32 +17,25 @@ pub type NoPlan =
   | stuck(layer: Size, station: Size)  // This is where the most promising try ended.
 
 // Returns a plan with as near to the preferred layer thickness as it can find.
-pub fn Plan.new(take stations: List<Station>, spacing: Distance, process: Process) -> Plan {
-  require stations.size > 0
-
+pub fn Plan.new(take seam: Seam, process: Process) -> Plan {
   var first_failure: NoPlan? = none
-  for layer_count in levels.layer_counts(stations[0].groove.thickness, process) {
-    layers = stack(stations, spacing, layer_count, process) catch failure {
+  for layer_count in levels.layer_counts(seam.joint.thickness, process) {
+    layers = stack(seam, layer_count, process) catch failure {
       if first_failure is none { first_failure = failure }
       continue
     }
 
-    return Plan { stations, process, layers }
+    return Plan { seam, process, layers }
   }
 
   fail first_failure else NoPlan.layers_miss_cap
 }
 
-fn stack(
-  stations: [Station],
-  spacing: Distance,
-  layer_count: Int,
-  process: Process,
-) -> List<Layer> {
-  var layers = List<Layer>(), bottoms: List<Height> = List.filled(stations.size, 0)
+fn stack(seam: Seam, layer_count: Int, process: Process) -> List<Layer> {
+  var layers = List<Layer>(), bottoms: List<Height> = List.filled(seam.stations.size, 0)
   for index in 0..layer_count {
-    sites = sites_on(stations, bottoms, layer_count - index - 1, process)
-    chosen = counts.choose(sites, process, spacing) catch stuck {
+    sites = sites_on(seam.stations, bottoms, layer_count - index - 1, process)
+    chosen = counts.choose(sites, process, seam.joint.spacing) catch stuck {
       fail NoPlan.stuck(index, stuck.station)
     }
 

@@ -2,7 +2,7 @@ import ./samples { arc_process }
 import ./seam { Joint }
 
 fn plan_for(joint: Joint, process: Process, seed: u64 = 1) -> Plan {
-  Plan.new(seam.generate(joint, seed), joint.spacing, process)
+  Plan.new(seam.generate(joint, seed), process)
 }
 
 // A square groove that's 6 mm wide all along, with the cap 12 mm up.
@@ -50,7 +50,7 @@ type Plate = Int where 12 <= it <= 60
 test "an ordinary seam always has a plan" (seed: u64, plate: Plate) {
   joint = Joint { ..samples.joint, thickness: plate * 1_000, spacing: 25_000 }
   plan = plan_for(joint, arc_process, seed)
-  for index, station in plan.stations {
+  for index, station in plan.seam.stations {
     var height = 0
     for layer in plan.layers {
       fill = layer.fills[index]

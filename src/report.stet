@@ -1,10 +1,11 @@
 // The text that the tool prints.
 import unicode
-import ./seam { Joint, Station }
+import ./seam { Seam, Station }
 import ./units { degrees, mm, short_degrees, short_mm }
 
-pub fn describe_joint(joint: Joint, seed: u64) -> Text {
-  "Seam {seed}: {short_mm(joint.length)} mm long in {short_mm(joint.thickness)} mm plate, "
+pub fn describe_joint(seam: Seam) -> Text {
+  joint = seam.joint
+  "Seam {seam.seed}: {short_mm(joint.length)} mm long in {short_mm(joint.thickness)} mm plate, "
     + "root face {short_mm(joint.root_face)} mm, "
     + "gap {short_mm(joint.gap)} ± {short_mm(joint.gap_wander)} mm, "
     + "bevels {short_degrees(joint.bevel)} ± {short_degrees(joint.bevel_wander)}°"
@@ -30,6 +31,4 @@ fn station_table(stations: [Station]) -> Text {
   number_table(rows)
 }
 
-pub fn text(joint: Joint, seed: u64, stations: [Station]) -> Text {
-  "{describe_joint(joint, seed)}\n\n{station_table(stations)}"
-}
+pub fn text(seam: Seam) -> Text { "{describe_joint(seam)}\n\n{station_table(seam.stations)}" }

@@ -30,6 +30,13 @@ pub data Joint {
 // A place on the seam where the groove is measured and the beads are planned.
 pub data Station { position: Int, left_bevel: Angle, right_bevel: Angle, groove: Groove }
 
+pub type Seam {
+  pub readonly joint: Joint,
+  pub readonly seed: u64,
+  pub readonly stations: List<Station>,
+}
+  claim @stations.size >= 2
+
 // One smooth, random curve: a line through a field of noise.
 type Wander { noise: perlin.Noise, start: F64, lane: F64 }
 
@@ -54,14 +61,14 @@ fn slope_of(bevel: Angle) -> Slope {
   slope.round().to_int(0, 600_000) else panic("the tangent of 80° is under 6")
 }
 
-// Returns a station at each multiple of the spacing, and one at the seam's end.
-pub fn generate(joint: Joint, seed: u64) -> List<Station> {
+// Returns a seam with a station at each multiple of the spacing, and one at its end.
+pub fn generate(joint: Joint, seed: u64) -> Seam {
   var rng = random.new(seed)
   gap = Wander.new(edit rng, joint.wavelength)
   left = Wander.new(edit rng, joint.wavelength)
   right = Wander.new(edit rng, joint.wavelength)
 
-  List.filled_by(joint.length.ceil_div(joint.spacing) + 1, index => {
+  stations = List.filled_by(joint.length.ceil_div(joint.spacing) + 1, index => {
     position = min(index * joint.spacing, joint.length)
     left_bevel = joint.bevel + left.offset(position, joint.bevel_wander)
     right_bevel = joint.bevel + right.offset(position, joint.bevel_wander)
@@ -75,4 +82,6 @@ pub fn generate(joint: Joint, seed: u64) -> List<Station> {
 
     Station { position, left_bevel, right_bevel, groove }
   })
+
+  Seam { joint, seed, stations }
 }
