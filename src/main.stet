@@ -1,20 +1,24 @@
 // groovefill [OPTIONS]
 //
-// Generates a seam from a seed and a joint recipe, and prints its stations.
+// Generates a seam from a seed and a joint recipe, plans the beads that fill its groove, and prints
+// the plan. It exits with 1 if it finds no plan, 2 for a wrong option, and 3 if output was lost.
 import cli
 import io
+import system
 import ./options { Options }
+import ./plan { Plan }
 import ./report
 import ./seam
 
-fn run(options: Options) {
-  generated = seam.generate(options.joint(), options.seed)
-  io.with_stdout(add => add(report.text(generated)))
-}
+fn write_out(plan: Plan) { io.with_stdout(add => add(report.text(plan))) }
 
 fn main() -> u8 {
   options = cli.read<Options>("groovefill") catch e { return cli.report(e) }
-  run(options) catch e { return io.report(3, "groovefill: {e}") }
+  planned = Plan.new(seam.generate(options.joint(), options.seed), options.process()) catch e {
+    return io.report(1, "groovefill: found no plan: {system.unquoted_line(report.explain(e))}")
+  }
+
+  write_out(planned) catch e { return io.report(3, "groovefill: {e}") }
 
   0
 }

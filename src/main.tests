@@ -3,19 +3,49 @@ import server/scenarios { CommandResult, run_command, start_command }
 
 fn with_tool(scene: fn()) { scenarios.run(main, autostart: false, scene) }
 
-test "a seam that doesn't wander is printed at its nominal size" with scenarios {
-  expected = """
-    Seam 1: 15 mm long in 25 mm plate, root face 1.5 mm, gap 3 ± 0 mm, bevels 30 ± 0°
+// A groove that's 6 mm wide all along, with two stations and the cap 6.5 mm up.
+const square = "--length 15 --thickness 5 --gap 6 --gap-wander 0 --bevel 0 --bevel-wander 0"
 
-    station   at mm  gap mm  left °  right °
-          0   0.000   3.000   30.00    30.00
-          1  10.000   3.000   30.00    30.00
-          2  15.000   3.000   30.00    30.00
+test "a square groove's plan matches one worked out by hand" with scenarios {
+  // The root is a mid-sized bead of 19 mm², which leaves 20 of the 39 mm² for the cap.
+  expected = """
+    Seam 1: 15 mm long in 5 mm plate, root face 1.5 mm, gap 6 ± 0 mm, bevels 0 ± 0°
+    Beads 16 to 22 mm², layers 1.5 to 6.5 mm thick (3 preferred), cap 1.5 to 3 mm high
+
+    Beads per station (L1 is the root layer, and * marks a breakpoint)
+    station   at mm  gap mm  left °  right °  L1   L2   beads  least mm²  most mm²  cap mm
+          0   0.000   6.000    0.00     0.00   1    1       2      19.00     20.00   1.500
+          1  15.000   6.000    0.00     0.00   1    1       2      19.00     20.00   1.500
+
+    Breakpoints
+    None: each layer keeps its count.
 
     """
   with_tool(() => {
-    expect run_command("--length 15 --gap-wander 0 --bevel-wander 0")
-      == CommandResult { stdout: expected }
+    expect run_command(square) == CommandResult { stdout: expected }
+  })
+}
+
+// Kept so that a seed goes on giving the seam and the plan that people have compared theirs with.
+const seed_4: Str = embed "../test/seed-4.txt"
+
+test "a seed always gives the same plan" with scenarios {
+  with_tool(() => {
+    expect run_command("--seed 4 --length 1000 --spacing 50") == CommandResult { stdout: seed_4 }
+  })
+}
+
+test "a groove that can't be filled gets a reason and no table" with scenarios {
+  with_tool(() => {
+    expect run_command("{square} --min-area 60 --max-area 70") == CommandResult {
+      exit_code: 1,
+      stderr: "groovefill: found no plan: no whole number of beads fills layer 1 at 0 mm along "
+        + "the seam. Try a wider range of areas, smaller beads or a wider range of layer thickness\n",
+    }
+
+    ran = run_command("{square} --min-layer 5 --layer 5 --max-layer 5")
+    expect ran.exit_code == 1 and ran.stdout == ""
+    expect ran.stderr.contains("no whole number of layers")
   })
 }
 
@@ -27,6 +57,10 @@ table BadRecipe | arguments: Str   | message: Str {
   huge_gap      | "--gap 1000"     | "--gap and --gap-wander add up to more than 1000"
   overhang      | "--bevel 3"      | "--bevel-wander is above --bevel"
   flat_bevel    | "--bevel 79"     | "--bevel and --bevel-wander add up to more than 80"
+  no_bead       | "--min-area 0"   | "--min-area: must be above 0"
+  no_areas      | "--min-area 23"  | "--min-area is above --max-area"
+  thick_layer   | "--layer 7"      | "--layer isn't between --min-layer and --max-layer"
+  tall_cap      | "--cap-height 4" | "--cap-height is above --max-reinforcement"
 }
 
 test "a recipe that makes no sense is refused" with scenarios {

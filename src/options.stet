@@ -1,31 +1,43 @@
 // The command line, and the recipe that it describes.
 import cli
+import ./process { Process }
 import ./seam { Joint }
-import ./units { Degrees, Millimeters }
+import ./units { Degrees, Millimeters, SquareMillimeters, area_step }
 
 type Along = Millimeters where 0 < it <= 1_000_000_000, "must be above 0, and at most 1000000000"
 type Across = Millimeters where 0 <= it <= 1_000, "must be from 0 to 1000"
 type Depth = Millimeters where 0 < it <= 1_000, "must be above 0, and at most 1000"
 type Bevel = Degrees where 0 <= it <= 80, "must be from 0 to 80"
+type BeadArea = SquareMillimeters where 0 < it <= 100_000, "must be above 0, and at most 100000"
 
 // Generates a seam whose gap and bevels wander, and plans the beads that fill its groove.
 pub data Options {
-  seed: u64 = 1,             // picks the seam
-  length: Along = 1_000,     // the seam's length
-  spacing: Along = 10,       // from one station to the next
-  wavelength: Along = 400,   // roughly, from one widest place to the next
-  thickness: Depth = 25,     // the plates' thickness
-  root_face: Across = 1.5,   // the upright part of each edge, below its bevel
-  gap: Across = 3,           // the nominal root gap
-  gap_wander: Across = 1.5,  // how far the gap may stray, either way
-  bevel: Bevel = 30,         // each plate's nominal bevel, from upright
-  bevel_wander: Bevel = 4,   // how far each bevel may stray, either way
+  seed: u64 = 1,                  // picks the seam
+  length: Along = 2_000,          // the seam's length
+  spacing: Along = 20,            // from one station to the next
+  wavelength: Along = 600,        // roughly, from one widest place to the next
+  thickness: Depth = 25,          // the plates' thickness
+  root_face: Across = 1.5,        // the upright part of each edge, below its bevel
+  gap: Across = 4,                // the nominal root gap
+  gap_wander: Across = 2,         // how far the gap may stray, either way
+  bevel: Bevel = 25,              // each plate's nominal bevel, from upright
+  bevel_wander: Bevel = 5,        // how far each bevel may stray, either way
+  min_area: BeadArea = 16,        // the smallest bead's cross-section
+  max_area: BeadArea = 22,        // the largest bead's cross-section
+  layer: Depth = 3,               // the preferred thickness of a layer
+  min_layer: Depth = 1.5,         // the thinnest that a layer may be
+  max_layer: Depth = 6.5,         // the thickest that a layer may be
+  cap_height: Across = 1.5,       // how far above the plate the cap has to come
+  max_reinforcement: Across = 3,  // how far above the plate it may come
 }
   where root_face <= thickness, "--root-face is above --thickness",
     gap_wander <= gap, "--gap-wander is above --gap",
     gap + gap_wander <= 1_000, "--gap and --gap-wander add up to more than 1000",
     bevel_wander <= bevel, "--bevel-wander is above --bevel",
-    bevel + bevel_wander <= 80, "--bevel and --bevel-wander add up to more than 80"
+    bevel + bevel_wander <= 80, "--bevel and --bevel-wander add up to more than 80",
+    min_area <= max_area, "--min-area is above --max-area",
+    min_layer <= layer <= max_layer, "--layer isn't between --min-layer and --max-layer",
+    cap_height <= max_reinforcement, "--cap-height is above --max-reinforcement"
 
 pub Options is cli.Cli {
   length as "--length MM"
@@ -37,6 +49,13 @@ pub Options is cli.Cli {
   gap_wander as "--gap-wander MM"
   bevel as "--bevel DEGREES"
   bevel_wander as "--bevel-wander DEGREES"
+  min_area as "--min-area MM2"
+  max_area as "--max-area MM2"
+  layer as "--layer MM"
+  min_layer as "--min-layer MM"
+  max_layer as "--max-layer MM"
+  cap_height as "--cap-height MM"
+  max_reinforcement as "--max-reinforcement MM"
 }
 
 pub fn Options.joint(self) -> Joint {
@@ -50,5 +69,17 @@ pub fn Options.joint(self) -> Joint {
     gap_wander: @gap_wander.units,
     bevel: @bevel.units,
     bevel_wander: @bevel_wander.units,
+  }
+}
+
+pub fn Options.process(self) -> Process {
+  Process {
+    min_area: @min_area.units * area_step,
+    max_area: @max_area.units * area_step,
+    layer: @layer.units,
+    min_layer: @min_layer.units,
+    max_layer: @max_layer.units,
+    cap_height: @cap_height.units,
+    max_reinforcement: @max_reinforcement.units,
   }
 }

@@ -1,7 +1,8 @@
 // Stacks layers from the root to the cap.
+import ./beads { Fill }
 import ./counts
 import ./groove { Groove, Height }
-import ./layer { Layer, Site }
+import ./layer { Breakpoint, Layer, Site }
 import ./levels
 import ./process { Process }
 import ./seam { Seam, Station }
@@ -14,7 +15,7 @@ pub type Plan {
 
 pub type NoPlan =
   | layers_miss_cap  // No number of layers of an allowed thickness ends in the cap.
-  | stuck(layer: Size, station: Size)  // This is where the most promising try ended.
+  | stuck(layer: Size, position: Int)  // This is where the first try ended.
 
 // Returns a plan with as near to the preferred layer thickness as it can find.
 pub fn Plan.new(take seam: Seam, process: Process) -> Plan {
@@ -31,12 +32,23 @@ pub fn Plan.new(take seam: Seam, process: Process) -> Plan {
   fail first_failure else NoPlan.layers_miss_cap
 }
 
+// Returns the layers at one station, from the root up.
+pub fn Plan.fills_at(self, station: Size) -> List<Fill> { @layers.map(each => each.fills[station]) }
+
+// Returns whether the beads that end at this breakpoint could not have reached the new top, so that
+// the layer's surface jumps there.
+pub fn Plan.is_step(self, layer: Layer, point: Breakpoint) -> Bool {
+  (groove, fill) = (@seam.stations[point.station].groove, layer.fills[point.station])
+  area = groove.area_between(fill.bottom, fill.top)
+  not @process.layer_areas(point.before, point.after).has(area)
+}
+
 fn stack(seam: Seam, layer_count: Int, process: Process) -> List<Layer> {
   var layers = List<Layer>(), bottoms: List<Height> = List.filled(seam.stations.size, 0)
   for index in 0..layer_count {
     sites = sites_on(seam.stations, bottoms, layer_count - index - 1, process)
     chosen = counts.choose(sites, process, seam.joint.spacing) catch stuck {
-      fail NoPlan.stuck(index, stuck.station)
+      fail NoPlan.stuck(index, seam.stations[stuck.station].position)
     }
 
     layer = Layer.lay(sites, chosen, process) else panic("the counts were chosen to fit")

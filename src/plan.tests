@@ -32,7 +32,9 @@ test "another number of layers is tried if the preferred one doesn't fit" {
 test "a thin plate goes from one cap bead to two, though no height suits both" {
   plan = plan_for(Joint { ..samples.joint, thickness: 6_000 }, arc_process)
   expect plan.layers.size == 2
-  expect plan.layers[1].breakpoints().any(point => point.before == 1 and point.after == 2)
+  cap = plan.layers[1]
+  expect cap.breakpoints().any(point => point.before == 1 and point.after == 2)
+  expect cap.breakpoints().all(point => plan.is_step(cap, point))
 }
 
 test "a groove that can't be filled is refused" {

@@ -1,7 +1,9 @@
 // The text that the tool prints.
 import unicode
-import ./seam { Seam, Station }
-import ./units { degrees, mm, short_degrees, short_mm }
+import ./plan { NoPlan, Plan }
+import ./process { Process }
+import ./seam { Seam }
+import ./units { degrees, mm, short_degrees, short_mm, short_square_mm, square_mm }
 
 pub fn describe_joint(seam: Seam) -> Text {
   joint = seam.joint
@@ -11,24 +13,91 @@ pub fn describe_joint(seam: Seam) -> Text {
     + "bevels {short_degrees(joint.bevel)} ± {short_degrees(joint.bevel_wander)}°"
 }
 
+pub fn describe_process(process: Process) -> Text {
+  "Beads {short_square_mm(process.min_area)} to {short_square_mm(process.max_area)} mm², "
+    + "layers {short_mm(process.min_layer)} to {short_mm(process.max_layer)} mm thick "
+    + "({short_mm(process.layer)} preferred), "
+    + "cap {short_mm(process.cap_height)} to {short_mm(process.max_reinforcement)} mm high"
+}
+
 // Lays out rows of numbers, which all have as many cells as the first.
 fn number_table(rows: [List<Text>]) -> Text {
   unicode.format_table(rows, List.filled(rows[0].size, unicode.Align.right))
 }
 
-fn station_table(stations: [Station]) -> Text {
-  var rows: List<List<Text>> = [["station", "at mm", "gap mm", "left °", "right °"]]
-  for index, station in stations {
-    rows.push([
+// Has a row for each station. A count is starred where its layer has a breakpoint.
+fn station_table(plan: Plan) -> Text {
+  var header: List<Text> = ["station", "at mm", "gap mm", "left °", "right °"]
+  for index in 0..plan.layers.size { header.push("L{index + 1} ") }
+  header += ["beads", "least mm²", "most mm²", "cap mm"]
+
+  starred = plan.layers.map(layer => Set.of(layer.breakpoints().map(point => point.station)))
+  var rows: List<List<Text>> = [header]
+  for index, station in plan.seam.stations {
+    var row: List<Text> = [
       "{index}",
       mm(station.position),
       mm(station.groove.gap),
       degrees(station.left_bevel),
       degrees(station.right_bevel),
-    ])
+    ]
+
+    fills = plan.fills_at(index)
+    for layer, fill in fills {
+      row.push(if starred[layer].has(index) { "{fill.count}*" } else { "{fill.count} " })
+    }
+
+    areas = fills.map(fill => fill.bead_area(station.groove)).sorted()
+    row += [
+      "{fills.sum(fill => fill.count)}",
+      square_mm(areas[0]),
+      square_mm(areas[areas.size - 1]),
+      mm(fills[fills.size - 1].top - station.groove.thickness),
+    ]
+    rows.push(row)
   }
 
   number_table(rows)
 }
 
-pub fn text(seam: Seam) -> Text { "{describe_joint(seam)}\n\n{station_table(seam.stations)}" }
+fn breakpoint_table(plan: Plan) -> Text {
+  var rows: List<List<Text>> = [["layer", "station", "at mm", "from", "to", "surface"]]
+  for index, layer in plan.layers {
+    for point in layer.breakpoints() {
+      rows.push([
+        "L{index + 1}",
+        "{point.station}",
+        mm(plan.seam.stations[point.station].position),
+        "{point.before}",
+        "{point.after}",
+        if plan.is_step(layer, point) { "step" } else { "flush" },
+      ])
+    }
+  }
+
+  if rows.size == 1 { "None: each layer keeps its count.\n" } else { number_table(rows) }
+}
+
+pub fn text(plan: Plan) -> Text {
+  """
+    {describe_joint(plan.seam)}
+    {describe_process(plan.process)}
+
+    Beads per station (L1 is the root layer, and * marks a breakpoint)
+    {station_table(plan)}
+    Breakpoints
+    {breakpoint_table(plan)}
+    """
+}
+
+// Says why there's no plan, and what to change.
+pub fn explain(failure: NoPlan) -> Text {
+  match failure {
+    :layers_miss_cap =>
+      "no whole number of layers ends between --cap-height and --max-reinforcement. "
+        + "Widen the range from --min-layer to --max-layer"
+    :stuck(layer, position) =>
+      "no whole number of beads fills layer {layer + 1} at {short_mm(position)} mm along the seam. "
+        + "Try a wider range of areas, smaller beads or a wider range of layer thickness"
+  }
+}

@@ -19,7 +19,11 @@ expect_text() {
 }
 
 expect_exit 0 "$PROGRAM" --seed 7
-expect_text out 'Seam 7: 1000 mm long'
+expect_text out 'Seam 7: 2000 mm long'
+expect_text out 'Breakpoints'
+
+expect_exit 1 "$PROGRAM" --min-area 500 --max-area 600
+expect_text err 'found no plan'
 
 expect_exit 2 "$PROGRAM" --gap 1
 expect_text err '--gap-wander is above --gap'
