@@ -24,7 +24,7 @@ const off_middle_weight = 0.001
 pub data Stuck { station: Size }
 
 // Returns the fewest and the most beads that are worth trying. Every station's ideal count is
-// between them, so a count outside them never fits where the nearer of the two doesn't.
+// between them.
 fn counts_to_try(sites: [Site], process: Process) -> (Count, Count) {
   ideal = sites.map(site => {
     site.groove.area_between(site.bottom, site.window.aim) / process.middle_area()

@@ -1,11 +1,11 @@
 // One layer of the weld, along the whole seam.
 import ./beads { Count, Fill }
-import ./fit { Window, nearest_top }
+import ./fit { AreaRange, Window, nearest_top }
 import ./groove { Groove, Height }
 import ./process { Process }
 
 // The room for a new layer at one station: what it lies on, and where its top may be.
-pub data Site { groove: Groove, bottom: Height, window: Window }
+pub data Site { groove: Groove, bottom: Height, window: Window, layers_above: Size }
 
 // Returns the layer's top if it has `count` beads here, or none if they can't be in range.
 pub fn Site.top_for(self, process: Process, count: Count) -> Height? {
@@ -15,7 +15,32 @@ pub fn Site.top_for(self, process: Process, count: Count) -> Height? {
 // Returns a top that suits both counts, so that the layer can change from one to the other here
 // without a step in its surface.
 pub fn Site.flush_top(self, process: Process, before: Count, after: Count) -> Height? {
-  nearest_top(@groove, @bottom, @window, process.layer_areas(before, after))
+  allowed = process.layer_areas(before, after)
+  top = try nearest_top(@groove, @bottom, @window, allowed)
+  if @layers_above == 0 { return top }
+
+  // What's left up to the cap has to be a whole number of beads too. In a thin plate it often
+  // isn't, and this layer has to take a little more or a little less.
+  least_left = @groove.area_between(top, @groove.thickness + process.cap_height)
+  most_left = @groove.area_between(top, @groove.thickness + process.max_reinforcement)
+  beads_left = most_left / process.min_area
+  if beads_left >= max(least_left.ceil_div(process.max_area), @layers_above) { return top }
+
+  fewer = max(beads_left, @layers_above)
+  match (@top_leaving(fewer, allowed, process), @top_leaving(fewer + 1, allowed, process)) {
+    (some(one), some(other)) => if (one - top).abs() <= (other - top).abs() { one } else { other }
+    (one, other) => one else other
+  }
+}
+
+// Returns a top that gives the layer an allowed area, and leaves room for just `beads` above it.
+fn Site.top_leaving(self, beads: Int, allowed: AreaRange, process: Process) -> Height? {
+  to_cap = @groove.area_between(@bottom, @groove.thickness + process.cap_height)
+  to_ceiling = @groove.area_between(@bottom, @groove.thickness + process.max_reinforcement)
+  nearest_top(@groove, @bottom, @window, AreaRange {
+    least: max(allowed.least, to_cap - beads * process.max_area),
+    most: min(allowed.most, to_ceiling - beads * process.min_area),
+  })
 }
 
 // A layer has a Fill for each station.

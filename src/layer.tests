@@ -19,6 +19,23 @@ test "a breakpoint is flush if it can be, and otherwise a step" {
 
 test "counts that don't fit are refused" { expect tops([10, 15], [1, 1]) is none }
 
+test "a layer leaves a whole number of beads for those above it" {
+  // The groove is 6 mm wide, and the cap has to be just 7.5 mm up, so the weld is 45 mm².
+  process = Process {
+    ..samples.arc_process,
+    max_area: 26_000_000,
+    cap_height: 0,
+    max_reinforcement: 0,
+  }
+
+  groove = Groove { thickness: 7_500, root_face: 0, gap: 6_000, left_slope: 0, right_slope: 0 }
+  window = Window { low: 1_500, aim: 3_000, high: 6_000 }
+
+  // A level bead would leave 27 mm², which is too much for one bead and too little for two.
+  expect Site { groove, bottom: 0, window, layers_above: 1 }.top_for(process, 1) == 3_167
+  expect Site { groove, bottom: 0, window, layers_above: 2 }.top_for(process, 1) is none
+}
+
 fn layer_with(counts: [Count]) -> Layer {
   Layer { fills: counts.map(count => Fill { bottom: 0, top: 1, count }) }
 }

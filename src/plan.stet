@@ -73,7 +73,7 @@ fn sites_on(
     (groove, bottom) = (stations[index].groove, bottoms[index])
     window = levels.window(groove.thickness, bottom, level, layers_above, process)
       else panic("each layer leaves room for those above it")
-    Site { groove, bottom, window }
+    Site { groove, bottom, window, layers_above }
   })
 }
 

@@ -40,5 +40,6 @@ pub fn square_sites(widths: [Int], slack: Int) -> List<Site> {
     },
     bottom: 0,
     window: Window { low: 2_000 - slack, aim: 2_000, high: 2_000 + slack },
+    layers_above: 0,
   })
 }
