@@ -5,12 +5,20 @@
 import cli
 import io
 import system
+import ./bead_list
 import ./options { Options }
 import ./plan { Plan }
 import ./report
 import ./seam
 
-fn write_out(plan: Plan) { io.with_stdout(add => add(report.text(plan))) }
+// The table comes last, so that the files are saved even if its reader stops early.
+fn write_out(plan: Plan, options: Options) {
+  if options.csv is some(file) {
+    io.save_or_print(file.path(), add => bead_list.write(plan, add))
+  }
+
+  io.with_stdout(add => add(report.text(plan)))
+}
 
 fn main() -> u8 {
   options = cli.read<Options>("groovefill") catch e { return cli.report(e) }
@@ -18,7 +26,7 @@ fn main() -> u8 {
     return io.report(1, "groovefill: found no plan: {system.unquoted_line(report.explain(e))}")
   }
 
-  write_out(planned) catch e { return io.report(3, "groovefill: {e}") }
+  write_out(planned, options) catch e { return io.report(3, "groovefill: {e}") }
 
   0
 }

@@ -1,5 +1,6 @@
 // These tests run the real main on a simulated machine.
-import server/scenarios { CommandResult, run_command, start_command }
+import server/scenarios { CommandResult, read_file, run_command, start_command }
+import ./audit
 
 fn with_tool(scene: fn()) { scenarios.run(main, autostart: false, scene) }
 
@@ -26,6 +27,60 @@ test "a square groove's plan matches one worked out by hand" with scenarios {
   })
 }
 
+test "the CSV has a row for each bead at each station" with scenarios {
+  with_tool(() => {
+    expect run_command("{square} --csv beads.csv").exit_code == 0
+    expect (read_file("beads.csv") else "").lines()[1..] == [
+      "0,0.000,6.000,0.00,0.00,1,1,1,19.00,0.000,-3.000,3.000,3.167,-3.000,3.000",
+      "0,0.000,6.000,0.00,0.00,2,1,1,20.00,3.167,-3.000,3.000,6.500,-3.000,3.000",
+      "1,15.000,6.000,0.00,0.00,1,1,1,19.00,0.000,-3.000,3.000,3.167,-3.000,3.000",
+      "1,15.000,6.000,0.00,0.00,2,1,1,20.00,3.167,-3.000,3.000,6.500,-3.000,3.000",
+    ]
+  })
+}
+
+type Plate = Int where 8 <= it <= 30
+type RootFace = Int where 0 <= it <= 3
+type Bevel = Int where 15 <= it <= 45
+type LeastArea = Int where 8 <= it <= 16
+type AreaSpread = Int where 5 <= it <= 20
+
+test "the output of any workable recipe keeps the spec's rules" (
+  seed: u64,
+  plate: Plate,
+  root_face: RootFace,
+  bevel: Bevel,
+  least: LeastArea,
+  spread: AreaSpread,
+) with scenarios {
+  with_tool(() => {
+    ran = run_command(
+      "--seed {seed} --length 900 --spacing 60 --thickness {plate} --root-face {root_face} "
+        + "--bevel {bevel} --min-area {least} --max-area {least + spread} --max-layer 8 "
+        + "--csv beads.csv"
+    )
+    expect ran.exit_code == 0
+
+    audit.check(ran.stdout, read_file("beads.csv") else "", audit.Limits {
+      thickness: F64(plate),
+      root_face: F64(root_face),
+      min_area: F64(least),
+      max_area: F64(least + spread),
+      cap_height: 1.5,
+      max_reinforcement: 3.0,
+    })
+  })
+}
+
+test "a file that can't be saved is reported" with scenarios {
+  with_tool(() => {
+    expect run_command("--csv missing/beads.csv") == CommandResult {
+      exit_code: 3,
+      stderr: "groovefill: \"missing/beads.csv\": no such file or folder\n",
+    }
+  })
+}
+
 // Kept so that a seed goes on giving the seam and the plan that people have compared theirs with.
 const seed_4: Str = embed "../test/seed-4.txt"
 
@@ -37,11 +92,13 @@ test "a seed always gives the same plan" with scenarios {
 
 test "a groove that can't be filled gets a reason and no table" with scenarios {
   with_tool(() => {
-    expect run_command("{square} --min-area 60 --max-area 70") == CommandResult {
+    expect run_command("{square} --min-area 60 --max-area 70 --csv beads.csv") == CommandResult {
       exit_code: 1,
       stderr: "groovefill: found no plan: no whole number of beads fills layer 1 at 0 mm along "
         + "the seam. Try a wider range of areas, smaller beads or a wider range of layer thickness\n",
     }
+
+    expect read_file("beads.csv") is none
 
     ran = run_command("{square} --min-layer 5 --layer 5 --max-layer 5")
     expect ran.exit_code == 1 and ran.stdout == ""

@@ -29,6 +29,7 @@ pub data Options {
   max_layer: Depth = 6.5,         // the thickest that a layer may be
   cap_height: Across = 1.5,       // how far above the plate the cap has to come
   max_reinforcement: Across = 3,  // how far above the plate it may come
+  csv: cli.File?,                 // also save every bead at every station here
 }
   where root_face <= thickness, "--root-face is above --thickness",
     gap_wander <= gap, "--gap-wander is above --gap",
