@@ -6,6 +6,7 @@ import cli
 import io
 import system
 import ./bead_list
+import ./drawing
 import ./options { Options }
 import ./plan { Plan }
 import ./report
@@ -17,6 +18,15 @@ fn write_out(plan: Plan, options: Options) {
     io.save_or_print(file.path(), add => bead_list.write(plan, add))
   }
 
+  if options.svg is some(file) {
+    // Two names can only be compared once the file exists.
+    if options.csv is some(other) and io.is_same_file(file.path(), other.path()) {
+      fail cli.invalid("groovefill", "--csv and --svg are the same file")
+    }
+
+    io.save_or_print(file.path(), add => add(drawing.draw(plan, options.all_sections)))
+  }
+
   io.with_stdout(add => add(report.text(plan)))
 }
 
@@ -26,7 +36,12 @@ fn main() -> u8 {
     return io.report(1, "groovefill: found no plan: {system.unquoted_line(report.explain(e))}")
   }
 
-  write_out(planned, options) catch e { return io.report(3, "groovefill: {e}") }
+  write_out(planned, options) catch e {
+    return match e {
+      cli.Error(wrong) => cli.report(wrong)
+      io.Error(lost) => io.report(3, "groovefill: {lost}")
+    }
+  }
 
   0
 }

@@ -72,6 +72,26 @@ test "the output of any workable recipe keeps the spec's rules" (
   })
 }
 
+test "the drawing has the key sections, or all of them if asked" with scenarios {
+  with_tool(() => {
+    expect run_command("{square} --spacing 1 --svg key.svg").exit_code == 0
+    expect (read_file("key.svg") else "").count("<title>Station ") == 2
+
+    expect run_command("{square} --spacing 1 --svg all.svg --all-sections").exit_code == 0
+    drawn = read_file("all.svg") else ""
+    expect drawn.count("<title>Station ") == 16
+    expect drawn.count("<title>L2: 1 × 20.00 mm², up to 6.500 mm</title>") == 16
+  })
+}
+
+test "the drawing doesn't replace the CSV" with scenarios {
+  with_tool(() => {
+    ran = run_command("{square} --csv out --svg ./out")
+    expect ran.exit_code == 2 and ran.stderr.contains("--csv and --svg are the same file")
+    expect (read_file("out") else "").starts_with("station,")
+  })
+}
+
 test "a file that can't be saved is reported" with scenarios {
   with_tool(() => {
     expect run_command("--csv missing/beads.csv") == CommandResult {
@@ -118,6 +138,7 @@ table BadRecipe | arguments: Str   | message: Str {
   no_areas      | "--min-area 23"  | "--min-area is above --max-area"
   thick_layer   | "--layer 7"      | "--layer isn't between --min-layer and --max-layer"
   tall_cap      | "--cap-height 4" | "--cap-height is above --max-reinforcement"
+  no_drawing    | "--all-sections" | "--all-sections needs --svg"
 }
 
 test "a recipe that makes no sense is refused" with scenarios {

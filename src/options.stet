@@ -30,6 +30,8 @@ pub data Options {
   cap_height: Across = 1.5,       // how far above the plate the cap has to come
   max_reinforcement: Across = 3,  // how far above the plate it may come
   csv: cli.File?,                 // also save every bead at every station here
+  svg: cli.File?,                 // also save a drawing here
+  all_sections: Bool,             // draw every station's cross-section, not just the key ones
 }
   where root_face <= thickness, "--root-face is above --thickness",
     gap_wander <= gap, "--gap-wander is above --gap",
@@ -38,7 +40,8 @@ pub data Options {
     bevel + bevel_wander <= 80, "--bevel and --bevel-wander add up to more than 80",
     min_area <= max_area, "--min-area is above --max-area",
     min_layer <= layer <= max_layer, "--layer isn't between --min-layer and --max-layer",
-    cap_height <= max_reinforcement, "--cap-height is above --max-reinforcement"
+    cap_height <= max_reinforcement, "--cap-height is above --max-reinforcement",
+    svg is not none or not all_sections, "--all-sections needs --svg"
 
 pub Options is cli.Cli {
   length as "--length MM"
