@@ -1,5 +1,6 @@
 // Puts the views of a plan together on one SVG page.
 import ./plan { Plan }
+import ./plan_view
 import ./report
 import ./section_view
 import ./svg { Panel, margin }
@@ -21,5 +22,5 @@ pub fn draw(plan: Plan, all_sections: Bool) -> Text {
     section_view.key_stations(plan)
   }
 
-  svg.page(title, [heading, section_view.draw(plan, stations)])
+  svg.page(title, [heading, plan_view.draw(plan), section_view.draw(plan, stations)])
 }

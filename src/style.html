@@ -20,4 +20,17 @@
   .size4 { fill: #ec7a33; }
   .changed { fill: none; stroke: #b0124d; stroke-width: 2; stroke-linejoin: round; }
   .change { fill: #b0124d; font-weight: bold; }
+  .grid { stroke: #e6e9ed; }
+  .frame { fill: none; stroke: #c3cad2; }
+  .gap { stroke: #26303b; stroke-width: 1.6; }
+  .left { stroke: #1f77b4; stroke-width: 1.6; }
+  .right { stroke: #d9730d; stroke-width: 1.6; }
+  .left-key { fill: #1f77b4; }
+  .right-key { fill: #d9730d; }
+  .lane { stroke: #4a6075; stroke-width: 0.5; }
+  .tint0 { fill: #9fc5e8; }
+  .tint1 { fill: #dcebf7; }
+  .tint2 { fill: #c9c3e6; }
+  .tint3 { fill: #c4e6d9; }
+  .breakpoint { stroke: #b0124d; stroke-width: 2; }
 </style>
