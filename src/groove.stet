@@ -44,12 +44,28 @@ pub fn Groove.walls_at(self, height: Height) -> Span {
   }
 }
 
+// The area below a height as three trapezoids: along the root face, between the bevels, and above
+// the plate. It's multiplied by `2 * slope_rise`, so that nothing is rounded.
+pub spec fn Groove.exact_area_below(self, height: Int) -> Int {
+  (face, bevel) = (min(height, @root_face), max(min(height, @thickness) - @root_face, 0))
+  narrow = @gap * slope_rise
+  wide = narrow + (@left_slope + @right_slope) * bevel
+  2 * narrow * face + (narrow + wide) * bevel + 2 * wide * (height - face - bevel)
+}
+
 // Returns the area between the walls, from the underside of the plates up to this height.
 pub fn Groove.area_below(self, height: Height) -> Area {
+  claim result == @exact_area_below(height) / (2 * slope_rise)
+
   // Each bevel adds a triangle, and a rectangle on top of that above the plate's surface.
   rise = @bevel_below(height)
   above = max(height - @thickness, 0)
   flare = (@left_slope + @right_slope) * (rise * (rise + 2 * above))
+  prove @exact_area_below(height) == 2 * slope_rise * @gap * height + flare by {
+    cases height <= @root_face
+    cases height <= @thickness
+  }
+
   @gap * height + flare / (2 * slope_rise)
 }
 

@@ -103,3 +103,9 @@ pub fn Layer.breakpoints(self) -> List<Breakpoint> {
 
   points
 }
+
+// The area that's reported for a bead is in range if its exact share of the layer is.
+pub proof fn reported_area_is_in_range(groove: Groove, fill: Fill, process: Process) {
+  require is_in_range(groove, fill, process)
+  claim process.min_area <= fill.bead_area(groove) <= process.max_area
+}

@@ -2,7 +2,7 @@
 import ./beads { Fill }
 import ./counts
 import ./groove { Groove, Height }
-import ./layer { Breakpoint, Layer, Site }
+import ./layer { Breakpoint, Layer, Site, is_in_range }
 import ./levels
 import ./process { Process }
 import ./seam { Seam, Station }
@@ -12,6 +12,32 @@ pub type Plan {
   pub readonly process: Process,
   pub readonly layers: List<Layer>,  // From the root up.
 }
+  claim @layers.size >= 1
+  claim every layer in @layers { keeps_to_process(layer, @seam.stations, @process) }
+
+  // The first layer starts at the root, and each of the others lies on the one below.
+  claim every fill in @layers[0].fills { fill.bottom == 0 }
+  claim every index in 1..@layers.size { lies_on(@layers[index], @layers[index - 1]) }
+
+  // The final layer reaches the cap height.
+  claim every fill in @layers[@layers.size - 1].fills {
+    fill.top >= @seam.joint.thickness + @process.cap_height
+  }
+
+// Says that the layer runs the whole seam. At each station its beads are in range, it has an
+// allowed thickness, and it doesn't go past the allowed reinforcement.
+pub spec fn keeps_to_process(layer: Layer, stations: [Station], process: Process) -> Bool {
+  layer.fills.size == stations.size and every index, fill in layer.fills {
+    is_in_range(stations[index].groove, fill, process)
+      and process.min_layer <= fill.top - fill.bottom <= process.max_layer
+      and fill.top <= stations[index].groove.thickness + process.max_reinforcement
+  }
+}
+
+pub spec fn lies_on(upper: Layer, lower: Layer) -> Bool {
+  upper.fills.size == lower.fills.size
+    and every index, fill in upper.fills { fill.bottom == lower.fills[index].top }
+}
 
 pub type NoPlan =
   | layers_miss_cap  // No number of layers of an allowed thickness ends in the cap.
@@ -19,6 +45,8 @@ pub type NoPlan =
 
 // Returns a plan with as near to the preferred layer thickness as it can find.
 pub fn Plan.new(take seam: Seam, process: Process) -> Plan {
+  claim if succeeds { result.seam == old seam and result.process == process }
+
   var first_failure: NoPlan? = none
   for layer_count in levels.layer_counts(seam.joint.thickness, process) {
     layers = stack(seam, layer_count, process) catch failure {
@@ -44,8 +72,33 @@ pub fn Plan.is_step(self, layer: Layer, point: Breakpoint) -> Bool {
 }
 
 fn stack(seam: Seam, layer_count: Int, process: Process) -> List<Layer> {
+  require layer_count >= 1
+  claim if succeeds {
+    result.size == layer_count
+      and (every layer in result { keeps_to_process(layer, seam.stations, process) })
+      and (every fill in result[0].fills { fill.bottom == 0 })
+      and (every index in 1..result.size { lies_on(result[index], result[index - 1]) })
+      and every fill in result[result.size - 1].fills {
+        fill.top >= seam.joint.thickness + process.cap_height
+      }
+  }
+
   var layers = List<Layer>(), bottoms: List<Height> = List.filled(seam.stations.size, 0)
   for index in 0..layer_count {
+    invariant layers.size == index and bottoms.size == seam.stations.size
+    invariant every layer in layers { keeps_to_process(layer, seam.stations, process) }
+    invariant every at in 1..index { lies_on(layers[at], layers[at - 1]) }
+    invariant if index == 0 {
+      every bottom in bottoms { bottom == 0 }
+    } else {
+      (every fill in layers[0].fills { fill.bottom == 0 })
+        and every at, fill in layers[index - 1].fills { bottoms[at] == fill.top }
+    }
+
+    invariant if index == layer_count {
+      every bottom in bottoms { bottom >= seam.joint.thickness + process.cap_height }
+    }
+
     sites = sites_on(seam.stations, bottoms, layer_count - index - 1, process)
     chosen = counts.choose(sites, process, seam.joint.spacing) catch stuck {
       fail NoPlan.stuck(index, seam.stations[stuck.station].position)
@@ -66,6 +119,17 @@ fn sites_on(
   layers_above: Size,
   process: Process,
 ) -> List<Site> {
+  require bottoms.size == stations.size
+  claim result.size == stations.size
+  claim every index, site in result {
+    site.groove == stations[index].groove
+      and site.bottom == bottoms[index]
+      and site.bottom + process.min_layer <= site.window.low
+      and site.window.high <= site.bottom + process.max_layer
+      and site.window.high <= site.groove.thickness + process.max_reinforcement
+      and (layers_above > 0 or site.window.low >= site.groove.thickness + process.cap_height)
+  }
+
   average_bottom = bottoms.sum() / bottoms.size
   level = levels.level(average_groove(stations), average_bottom, layers_above, process)
 

@@ -36,6 +36,12 @@ pub type Seam {
   pub readonly stations: List<Station>,
 }
   claim @stations.size >= 2
+  claim every station in @stations {
+    station.groove.thickness == @joint.thickness
+      and (station.groove.gap - @joint.gap).abs() <= @joint.gap_wander
+      and (station.left_bevel - @joint.bevel).abs() <= @joint.bevel_wander
+      and (station.right_bevel - @joint.bevel).abs() <= @joint.bevel_wander
+  }
 
 // One smooth, random curve: a line through a field of noise.
 type Wander { noise: perlin.Noise, start: F64, lane: F64 }
