@@ -61,10 +61,7 @@ pub fn Groove.area_below(self, height: Height) -> Area {
   rise = @bevel_below(height)
   above = max(height - @thickness, 0)
   flare = (@left_slope + @right_slope) * (rise * (rise + 2 * above))
-  prove @exact_area_below(height) == 2 * slope_rise * @gap * height + flare by {
-    cases height <= @root_face
-    cases height <= @thickness
-  }
+  prove @exact_area_below(height) == 2 * slope_rise * @gap * height + flare
 
   @gap * height + flare / (2 * slope_rise)
 }

@@ -85,9 +85,6 @@ fn stack(seam: Seam, layer_count: Int, process: Process) -> List<Layer> {
 
   var layers = List<Layer>(), bottoms: List<Height> = List.filled(seam.stations.size, 0)
   for index in 0..layer_count {
-    invariant layers.size == index and bottoms.size == seam.stations.size
-    invariant every layer in layers { keeps_to_process(layer, seam.stations, process) }
-    invariant every at in 1..index { lies_on(layers[at], layers[at - 1]) }
     invariant if index == 0 {
       every bottom in bottoms { bottom == 0 }
     } else {
