@@ -1,0 +1,28 @@
+#!/bin/sh
+# Plans a 20 m seam in 100 mm plate with the built program, $PROGRAM, and checks each of its 600,000
+# or so beads.
+set -eu
+
+"$PROGRAM" --length 20000 --spacing 10 --thickness 100 --csv beads.csv --svg plan.svg > table.txt
+
+awk -F, '
+  function wrong(rule) { print "line " NR ": " rule; failed = 1; exit 1 }
+  function check_cap() { if (top < 101.5 || top > 103) wrong("the cap is out of range") }
+
+  NR == 1 { next }
+  $9 < 16 || $9 > 22 { wrong("the area is out of range") }
+  $8 > 1 && ($11 != bottom_right || $14 != top_right) { wrong("the beads do not meet") }
+  $8 == 1 && $6 > 1 && $10 != top { wrong("the layer is not on the one below") }
+  $8 == 1 && $6 == 1 && NR > 2 { check_cap() }
+  $8 == 1 { if ($1 > 0 && count[$6] != $7) print "L" $6, $1; count[$6] = $7 }
+  { station = $1; top = $13; bottom_right = $12; top_right = $15 }
+  END { if (failed) exit 1; check_cap(); if (station != 2000) wrong("stations are missing") }
+' beads.csv > changes || { tail -n 1 changes; exit 1; }
+
+# The counts change at just the breakpoints that are listed, and each of those is drawn.
+sort changes > found
+sed '1,/^layer  *station/d' table.txt | awk '{ print $1, $2 }' | sort > listed
+test -s listed
+diff found listed
+test "$(grep -c 'class=.breakpoint' plan.svg)" -eq "$(wc -l < listed)"
+test "$(tail -n 1 plan.svg)" = '</svg>'
