@@ -9,7 +9,8 @@ import ./units { degrees, mm, short_mm, short_square_mm, square_mm }
 
 const columns = 4
 const cell_width = (page_width - 2.0 * margin) / F64(columns)
-const plate_stub = 52.0  // How much plate is shown beside the widest groove, in pixels.
+const reach = cell_width / 2.0 - 8.0  // From the middle of the gap to where a plate is cut off.
+const plate_stub = 44.0               // How much plate is shown beside the widest groove.
 const tallest_groove = 260.0
 const shades = 5  // style.html has this many, from the smallest bead to the largest.
 
@@ -58,7 +59,6 @@ fn plates(frame: Frame, groove: Groove) -> List<Html> {
   left = heights.map(height => frame.point(groove.walls_at(height).left, height))
   right = heights.map(height => frame.point(groove.walls_at(height).right, height))
 
-  reach = cell_width / 2.0 - 8.0
   surface = frame.point(0, groove.thickness).1
   [
     svg.polygon("plate", left + [(frame.x - reach, surface), (frame.x - reach, frame.y)]),
@@ -69,7 +69,6 @@ fn plates(frame: Frame, groove: Groove) -> List<Html> {
 fn section(plan: Plan, index: Size, frame: Frame) -> Html {
   (station, process) = (plan.seam.stations[index], plan.process)
   groove = station.groove
-  reach = cell_width / 2.0 - 8.0
 
   var shapes = plates(frame, groove), marks = List<Html>()
   for above in [process.cap_height, process.max_reinforcement] {
@@ -137,7 +136,7 @@ pub fn draw(plan: Plan, stations: [Size]) -> Panel {
     half_width = max(half_width, max(-mouth.left, mouth.right))
   }
 
-  scale = min((cell_width / 2.0 - plate_stub) / F64(half_width), tallest_groove / F64(ceiling))
+  scale = min((reach - plate_stub) / F64(half_width), tallest_groove / F64(ceiling))
   (top, caption_height) = (64.0, 60.0)
   row_height = F64(ceiling) * scale + caption_height
 
