@@ -20,3 +20,16 @@
 5. The gap and the bevels wander smoothly, and stay within the recipe's tolerances.
 6. The same seed and recipe always give the same seam and the same plan.
 7. If no plan is found, the tool says so, and prints and saves nothing else.
+
+## Other rules
+- Stations are at each multiple of the spacing, and at the seam's end. The groove at a position
+  doesn't depend on the seam's length or the spacing, though the plan does.
+- The number of layers is the same all along a seam. It's the one that's nearest to the preferred
+  thickness, among those for which a plan is found.
+- Heights are whole micrometers, so `--min-area` and `--max-area` in practice have to differ.
+- The cap aims for the cap height, and is only higher where its area or its thickness needs that.
+- Sizes across the joint are at most 1000 mm, bevels at most 80° and beads at most 100,000 mm², so
+  that the arithmetic is exact. There's no limit on the number of stations or beads, but a layer of
+  thousands of beads is slow to plan.
+- Files are saved before the table is printed. If `--csv` and `--svg` name one file, it keeps the
+  CSV, and the tool exits with 2.
