@@ -29,6 +29,11 @@ pub fn lanes(groove: Groove, height: Height, count: Count) -> List<Span> {
     every first in 0..second { result[first].right <= result[second].left }
   }
 
+  // Each bead has an equal share of the width, to within a micrometer.
+  claim every lane in result {
+    (lane.width() * count - groove.walls_at(height).width()).abs() < count
+  }
+
   walls = groove.walls_at(height)
   List.filled_by(count, index => Span {
     left: edge(walls, index, count),
