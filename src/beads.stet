@@ -2,7 +2,7 @@
 //
 // Each bead takes an equal share of the groove's width at every height, so the beads fan out with
 // the bevels and all have the same area.
-import ./groove { Groove, Height, Span }
+import ./groove { Groove, Height, Span, walls_enclose_area }
 
 // The number of beads side by side in a layer. The limit is the largest groove over the least bead.
 pub type Count = Int where 1 <= it <= 10_000_000_000
@@ -43,3 +43,43 @@ pub fn lanes(groove: Groove, height: Height, count: Count) -> List<Span> {
 
 // Returns the offset that has `index` of the `count` beads to its left.
 fn edge(walls: Span, index: Int, count: Count) -> Int { walls.left + walls.width() * index / count }
+
+// Twice the area inside one bead's outline, as a stack of trapezoids that are each a micrometer
+// high. The beads count from 0.
+pub spec fn Fill.twice_area_inside(self, groove: Groove, bead: Int) -> Int {
+  decreases @top
+
+  if @top <= @bottom or not 0 <= bead < @count { return 0 }
+
+  (lower, upper) = (lanes(groove, @top - 1, @count)[bead], lanes(groove, @top, @count)[bead])
+  Fill { ..self, top: @top - 1 }.twice_area_inside(groove, bead)
+    + lower.right
+    - lower.left
+    + upper.right
+    - upper.left
+}
+
+// The area that's reported for a bead is the area inside its own outline. The two differ by at most
+// a strip that's 3 micrometers wide, because the outline is rounded.
+pub proof fn outline_encloses_bead_area(groove: Groove, fill: Fill, bead: Int) {
+  require fill.bottom < fill.top, 0 <= bead < fill.count
+
+  spec excess = 2 * fill.bead_area(groove) - fill.twice_area_inside(groove, bead)
+  claim excess.abs() <= 6 * (fill.top - fill.bottom)
+
+  outline_encloses_share(groove, fill, bead)
+  walls_enclose_area(groove, fill.bottom, fill.top)
+}
+
+proof fn outline_encloses_share(groove: Groove, fill: Fill, bead: Int) {
+  require fill.bottom <= fill.top, 0 <= bead < fill.count
+  decreases fill.top
+
+  spec whole = groove.twice_area_inside_walls(fill.bottom, fill.top)
+  spec excess = fill.twice_area_inside(groove, bead) * fill.count - whole
+  claim excess.abs() <= 2 * (fill.count - 1) * (fill.top - fill.bottom)
+
+  if fill.bottom < fill.top {
+    outline_encloses_share(groove, Fill { ..fill, top: fill.top - 1 }, bead)
+  }
+}

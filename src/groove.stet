@@ -31,11 +31,31 @@ fn Groove.bevel_below(self, height: Height) -> Length {
   height.clamp(@root_face, @thickness) - @root_face
 }
 
+// How far a wall is from its edge of the root gap: upright along the root face, leaning up to the
+// plate's surface, and upright again above it. It's multiplied by `slope_rise`.
+pub spec fn Groove.exact_lean(self, slope: Int, height: Int) -> Int {
+  if height <= @root_face { return 0 }
+  if height <= @thickness {
+    slope * (height - @root_face)
+  } else {
+    slope * (@thickness - @root_face)
+  }
+}
+
+// The distance between the walls, multiplied by `slope_rise`.
+spec fn Groove.exact_width(self, height: Int) -> Int {
+  @exact_lean(@left_slope, height) + @gap * slope_rise + @exact_lean(@right_slope, height)
+}
+
 // Returns the two walls at this height. They go straight up from the plate's surface, so the cap is
 // as wide as the groove's mouth.
 pub fn Groove.walls_at(self, height: Height) -> Span {
   claim result.right - result.left >= @gap
   claim -7_000_000 <= result.left <= 0 <= result.right <= 7_000_000
+
+  // Each wall leans by its own slope, from its edge of a gap that's centered on 0.
+  claim result.left == -(@gap / 2) - @exact_lean(@left_slope, height) / slope_rise
+  claim result.right == @gap.ceil_div(2) + @exact_lean(@right_slope, height) / slope_rise
 
   rise = @bevel_below(height)
   Span {
@@ -68,4 +88,52 @@ pub fn Groove.area_below(self, height: Height) -> Area {
 
 pub fn Groove.area_between(self, bottom: Height, top: Height) -> Int {
   @area_below(top) - @area_below(bottom)
+}
+
+// Twice the area between the walls that `walls_at` gives, as a stack of trapezoids that are each a
+// micrometer high.
+pub spec fn Groove.twice_area_inside_walls(self, bottom: Height, top: Height) -> Int {
+  decreases top
+
+  if top <= bottom { return 0 }
+
+  (lower, upper) = (@walls_at(top - 1), @walls_at(top))
+  @twice_area_inside_walls(bottom, top - 1) + lower.right - lower.left + upper.right - upper.left
+}
+
+// The walls and the areas describe the same groove. Each wall is rounded inward to a micrometer,
+// so the area is larger by at most a strip that wide along each.
+pub proof fn walls_enclose_area(groove: Groove, bottom: Height, top: Height) {
+  require bottom <= top
+
+  spec excess = 2 * groove.area_between(bottom, top) - groove.twice_area_inside_walls(bottom, top)
+  claim -1 <= excess <= 4 * (top - bottom) + 1
+
+  walls_enclose_exact_area(groove, bottom, top)
+}
+
+proof fn walls_enclose_exact_area(groove: Groove, bottom: Height, top: Height) {
+  require bottom <= top
+  decreases top
+
+  spec exact = groove.exact_area_below(top) - groove.exact_area_below(bottom)
+  spec enclosed = groove.twice_area_inside_walls(bottom, top) * slope_rise
+  claim enclosed <= exact <= enclosed + 4 * slope_rise * (top - bottom)
+
+  if bottom < top {
+    walls_enclose_exact_area(groove, bottom, top - 1)
+    slice_is_between_walls(groove, top - 1)
+  }
+}
+
+// Each micrometer of height adds just the trapezoid between the exact walls.
+proof fn slice_is_between_walls(groove: Groove, height: Height) {
+  claim groove.exact_area_below(height + 1) - groove.exact_area_below(height)
+    == groove.exact_width(height) + groove.exact_width(height + 1)
+
+  prove groove.exact_area_below(height + 1) - groove.exact_area_below(height)
+      == groove.exact_width(height) + groove.exact_width(height + 1) by {
+    cases height < groove.root_face
+    cases height < groove.thickness
+  }
 }
