@@ -36,9 +36,25 @@ pub type Seam {
   pub readonly stations: List<Station>,
 }
   claim @stations.size >= 2
+
+  // There's a station at each multiple of the spacing that's short of the end, and one at the end.
+  claim every index in 0..@stations.size - 1 {
+    @stations[index].position == index * @joint.spacing
+      and @stations[index].position < @joint.length
+  }
+  claim @stations[@stations.size - 1].position == @joint.length
+  claim @joint.length <= (@stations.size - 1) * @joint.spacing
+
+  // Each groove is cut in the recipe's plates, at the bevels that its station gives.
   claim every station in @stations {
     station.groove.thickness == @joint.thickness
-      and (station.groove.gap - @joint.gap).abs() <= @joint.gap_wander
+      and station.groove.root_face == @joint.root_face
+      and station.groove.left_slope == slope_of(station.left_bevel)
+      and station.groove.right_slope == slope_of(station.right_bevel)
+  }
+
+  claim every station in @stations {
+    (station.groove.gap - @joint.gap).abs() <= @joint.gap_wander
       and (station.left_bevel - @joint.bevel).abs() <= @joint.bevel_wander
       and (station.right_bevel - @joint.bevel).abs() <= @joint.bevel_wander
   }
@@ -68,7 +84,9 @@ fn slope_of(bevel: Angle) -> Slope {
 }
 
 // Returns a seam with a station at each multiple of the spacing, and one at its end.
-pub fn generate(joint: Joint, seed: u64) -> Seam {
+pub fn generate(joint: Joint, seed: u64) -> Seam uses nothing {
+  claim result.joint == joint and result.seed == seed
+
   var rng = random.new(seed)
   gap = Wander.new(edit rng, joint.wavelength)
   left = Wander.new(edit rng, joint.wavelength)
