@@ -1,19 +1,11 @@
 // Checks what the tool prints and saves against the spec, as an engineer would: from the numbers in
 // the output alone, in floating point, with none of the planner's code.
 import csv
-
-// What the audit needs to know of the recipe, in millimeters.
-pub data Limits {
-  thickness: F64,
-  root_face: F64,
-  min_area: F64,
-  max_area: F64,
-  cap_height: F64,
-  max_reinforcement: F64,
-}
+import ./recipes { Recipe }
 
 data Bead {
   station: Int,
+  position_mm: F64,
   gap_mm: F64,
   left_bevel_deg: F64,
   right_bevel_deg: F64,
@@ -31,49 +23,65 @@ data Bead {
 
 Bead is csv.Csv
 
-// Returns how far a wall is from the middle of the gap.
-fn wall(gap: F64, bevel: F64, height: F64, limits: Limits) -> F64 {
-  rise = max(min(height, limits.thickness) - limits.root_face, 0.0)
-  gap / 2.0 + rise * bevel.to_radians().tan()
+// This covers the audit's own floating point, and is far below anything that's printed.
+const float_error = 1e-9
+
+// The planner's areas are whole square micrometers.
+const area_unit = 1e-6
+
+fn is_between(value: F64, low: F64, high: F64, slack: F64 = float_error) -> Bool {
+  low - slack <= value <= high + slack
 }
 
-fn Bead.left_wall(self, height: F64, limits: Limits) -> F64 {
-  -wall(@gap_mm, @left_bevel_deg, height, limits)
+// Returns how far a wall is from the middle of the gap. README.md says how its slope is rounded.
+fn wall(gap: F64, bevel: F64, height: F64, recipe: Recipe) -> F64 {
+  rise = max(min(height, recipe.thickness) - recipe.root_face, 0.0)
+  gap / 2.0 + rise * (bevel.to_radians().tan() * 1e5).round() / 1e5
 }
 
-fn Bead.right_wall(self, height: F64, limits: Limits) -> F64 {
-  wall(@gap_mm, @right_bevel_deg, height, limits)
+fn Bead.left_wall(self, height: F64, recipe: Recipe) -> F64 {
+  -wall(@gap_mm, @left_bevel_deg, height, recipe)
 }
 
-// Adds up thin slices of the bead's layer.
-fn Bead.layer_area(self, limits: Limits) -> F64 {
-  slice = (@top_mm - @bottom_mm) / 200.0
+fn Bead.right_wall(self, height: F64, recipe: Recipe) -> F64 {
+  wall(@gap_mm, @right_bevel_deg, height, recipe)
+}
+
+// Adds up the parts of the bead's layer that lie between the bends in the walls.
+fn Bead.layer_area(self, recipe: Recipe) -> F64 {
+  cuts = [@bottom_mm, recipe.root_face, recipe.thickness, @top_mm].map(
+    height => height.clamp(@bottom_mm, @top_mm)
+  )
+
   var area = 0.0
-  for index in 0..200 {
-    height = @bottom_mm + (F64(index) + 0.5) * slice
-    area += (@right_wall(height, limits) - @left_wall(height, limits)) * slice
+  for index in 1..cuts.size {
+    middle = (cuts[index - 1] + cuts[index]) / 2.0
+    width = @right_wall(middle, recipe) - @left_wall(middle, recipe)
+    area += width * (cuts[index] - cuts[index - 1])
   }
 
   area
 }
 
 // Lengths are given to 0.001 mm, and a wall's offset is rounded twice.
-fn is_near(printed: F64, exact: F64) -> Bool { (printed - exact).abs() <= 0.002 }
+fn is_near(printed: F64, exact: F64) -> Bool { (printed - exact).abs() <= 0.0015 + float_error }
 
-fn check_layer(beads: [Bead], limits: Limits) {
+fn check_layer(beads: [Bead], recipe: Recipe) {
   (first, last) = (beads[0], beads[beads.size - 1])
-  expect is_near(first.bottom_left_mm, first.left_wall(first.bottom_mm, limits))
-  expect is_near(first.top_left_mm, first.left_wall(first.top_mm, limits))
-  expect is_near(last.bottom_right_mm, last.right_wall(last.bottom_mm, limits))
-  expect is_near(last.top_right_mm, last.right_wall(last.top_mm, limits))
+  expect is_near(first.bottom_left_mm, first.left_wall(first.bottom_mm, recipe))
+  expect is_near(first.top_left_mm, first.left_wall(first.top_mm, recipe))
+  expect is_near(last.bottom_right_mm, last.right_wall(last.bottom_mm, recipe))
+  expect is_near(last.top_right_mm, last.right_wall(last.top_mm, recipe))
+  expect is_between(first.top_mm - first.bottom_mm, recipe.min_layer, recipe.max_layer)
 
   count = F64(beads.size)
-  area = first.layer_area(limits) / count
+  area = first.layer_area(recipe) / count
+  expect is_between(area, recipe.min_area, recipe.max_area, area_unit)
   for index, bead in beads {
     expect bead.bead == index + 1 and bead.beads_in_layer == beads.size
     expect bead.bottom_mm == first.bottom_mm and bead.top_mm == first.top_mm
-    expect limits.min_area <= bead.area_mm2 <= limits.max_area
-    expect (bead.area_mm2 - area).abs() <= 0.01
+    expect recipe.min_area <= bead.area_mm2 <= recipe.max_area
+    expect (bead.area_mm2 - area).abs() <= 0.005 + 2.0 * area_unit
 
     expect is_near(
       bead.top_right_mm - bead.top_left_mm,
@@ -90,55 +98,146 @@ fn check_layer(beads: [Bead], limits: Limits) {
   }
 }
 
-// Checks one station's beads, and returns how many are in each layer.
-fn check_station(beads: [Bead], limits: Limits) -> List<Int> {
-  var counts = List<Int>(), height = 0.0
-  for layer in beads.chunks_by(bead => bead.layer) {
-    expect layer[0].layer == counts.size + 1
+// One station's rows of the CSV, as a list of beads for each layer.
+type Section = List<List<Bead>>
+
+fn check_station(index: Int, layers: Section, recipe: Recipe) {
+  first = layers[0][0]
+  expect (first.position_mm - min(F64(index) * recipe.spacing, recipe.length)).abs() < 0.000_1
+  expect is_between(first.gap_mm - recipe.gap, -recipe.gap_wander, recipe.gap_wander)
+  for bevel in [first.left_bevel_deg, first.right_bevel_deg] {
+    expect is_between(bevel - recipe.bevel, -recipe.bevel_wander, recipe.bevel_wander)
+  }
+
+  var height = 0.0
+  for below, layer in layers {
+    for bead in layer {
+      expect bead.station == index and bead.layer == below + 1
+      expect bead.position_mm == first.position_mm and bead.gap_mm == first.gap_mm
+      expect bead.left_bevel_deg == first.left_bevel_deg
+      expect bead.right_bevel_deg == first.right_bevel_deg
+    }
+
     expect layer[0].bottom_mm == height and layer[0].top_mm > height
-    check_layer(layer, limits)
-    counts.push(layer.size)
+    check_layer(layer, recipe)
     height = layer[0].top_mm
   }
 
-  expect limits.thickness + limits.cap_height <= height
-  expect height <= limits.thickness + limits.max_reinforcement
-  counts
+  expect is_between(height - recipe.thickness, recipe.cap_height, recipe.max_reinforcement)
 }
 
-// Returns the cells of each row below this title and its line of column names.
-fn rows_under(report: Str, title: Str) -> List<List<Text>> {
+// Returns the lines below this title, with one space between their cells.
+fn lines_under(report: Str, title: Str) -> List<Text> {
   lines = report.lines()
   start = lines.find_where(line => line.starts_with(title)) else panic("there's no {title}")
 
-  var rows = List<List<Text>>()
-  for line in lines[start + 2..] {
+  var rows = List<Text>()
+  for line in lines[start + 1..] {
     if line.is_blank() { break }
-    rows.push(line.words().map(word => "{word}"))
+    rows.push(line.words().list().join(" "))
   }
 
   rows
 }
 
-pub fn check(report: Str, bead_csv: Str, limits: Limits) {
-  beads = csv.decode<Bead>(bead_csv, ',')
-  table_rows = rows_under(report, "Beads per station")
+fn check_heading(report: Str, recipe: Recipe) {
+  expect report.lines()[0]
+    == "Seam {recipe.seed}: {recipe.length} mm long in {recipe.thickness} mm plate, "
+      + "root face {recipe.root_face} mm, gap {recipe.gap} ± {recipe.gap_wander} mm, "
+      + "bevels {recipe.bevel} ± {recipe.bevel_wander}°"
+  expect report.lines()[1]
+    == "Beads {recipe.min_area} to {recipe.max_area} mm², "
+      + "layers {recipe.min_layer} to {recipe.max_layer} mm thick ({recipe.layer} preferred), "
+      + "cap {recipe.cap_height} to {recipe.max_reinforcement} mm high"
+}
 
-  var counts = List<List<Int>>(), changes = List<(Int, Int, Int, Int)>()
-  for station in beads.chunks_by(bead => bead.station) {
-    index = counts.size
-    expect station[0].station == index
-    counts.push(check_station(station, limits))
-    expect counts[index].size == counts[0].size
+// Returns the row that the table should have for `layers`, if `before` is the station before it.
+fn station_row(before: Section, layers: Section, recipe: Recipe) -> Text {
+  cap = layers[layers.size - 1][0]
+  var cells: List<Text> = [
+    "{cap.station}",
+    cap.position_mm.to_fixed(3),
+    cap.gap_mm.to_fixed(3),
+    cap.left_bevel_deg.to_fixed(2),
+    cap.right_bevel_deg.to_fixed(2),
+  ]
+  for index, layer in layers {
+    cells.push(if layer.size == before[index].size { "{layer.size}" } else { "{layer.size}*" })
+  }
 
-    for layer, count in counts[index] {
-      before = counts[max(index - 1, 0)][layer]
-      if before != count { changes.push((layer + 1, index, before, count)) }
-      expect table_rows[index][5 + layer] == if before == count { "{count}" } else { "{count}*" }
+  areas = layers.flat_map(layer => layer.map(bead => bead.area_mm2)).sorted_by(area => area)
+  cells += [
+    "{areas.size}",
+    areas[0].to_fixed(2),
+    areas[areas.size - 1].to_fixed(2),
+    (cap.top_mm - recipe.thickness).to_fixed(3),
+  ]
+  cells.join(" ")
+}
+
+fn check_station_table(report: Str, sections: [Section], recipe: Recipe) {
+  rows = lines_under(report, "Beads per station")
+  names = List.filled_by(sections[0].size, index => "L{index + 1}").join(" ")
+  expect rows[0] == "station at mm gap mm left ° right ° {names} beads least mm² most mm² cap mm"
+
+  expect rows.size == sections.size + 1
+  for index, layers in sections {
+    expect rows[index + 1] == station_row(sections[max(index - 1, 0)], layers, recipe)
+  }
+}
+
+// A breakpoint is flush just if the old count would be in range too. The tool's areas are rounded,
+// so one that misses the range by less than their unit may have either label.
+fn check_surface(label: Str, bead: Bead, before: Int, recipe: Recipe) {
+  area = bead.layer_area(recipe)
+  (least, most) = (F64(before) * recipe.min_area, F64(before) * recipe.max_area)
+  expect if label == "flush" {
+    is_between(area, least, most, area_unit)
+  } else {
+    label == "step" and not is_between(area, least, most)
+  }
+}
+
+fn check_breakpoints(report: Str, sections: [Section], recipe: Recipe) {
+  rows = lines_under(report, "Breakpoints")
+
+  var listed = 0
+  for layer in 0..sections[0].size {
+    for station in 1..sections.size {
+      (before, beads) = (sections[station - 1][layer].size, sections[station][layer])
+      if before == beads.size { continue }
+
+      listed += 1
+      expect listed < rows.size
+      (numbers, surface) = rows[listed].cut_last(' ')
+      position = beads[0].position_mm.to_fixed(3)
+      expect numbers == "L{layer + 1} {station} {position} {before} {beads.size}"
+      check_surface(surface else "", beads[0], before, recipe)
     }
   }
 
-  expect counts.size == table_rows.size
-  expect rows_under(report, "Breakpoints").map(row => "{row[0]} {row[1]} {row[3]} {row[4]}")
-    == changes.sorted().map(((layer, station, from, to)) => "L{layer} {station} {from} {to}")
+  expect rows.size == listed + 1
+  expect rows[0]
+    == if listed == 0 {
+      "None: each layer keeps its count."
+    } else {
+      "layer station at mm from to surface"
+    }
+}
+
+pub fn check(report: Str, bead_csv: Str, recipe: Recipe) {
+  var sections = List<Section>()
+  for beads in csv.decode<Bead>(bead_csv, ',').chunks_by(bead => bead.station) {
+    sections.push(beads.chunks_by(bead => bead.layer).map(layer => copy layer))
+  }
+
+  for index, layers in sections {
+    expect layers.size == sections[0].size
+    expect (layers[0][0].position_mm == recipe.length) == (index == sections.size - 1)
+    check_station(index, layers, recipe)
+  }
+
+  check_heading(report, recipe)
+  check_station_table(report, sections, recipe)
+  check_breakpoints(report, sections, recipe)
 }

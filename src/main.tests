@@ -1,6 +1,7 @@
 // These tests run the real main on a simulated machine.
 import server/scenarios { CommandResult, read_file, run_command, start_command }
 import ./audit
+import ./recipes { Recipe }
 
 fn with_tool(scene: fn()) { scenarios.run(main, autostart: false, scene) }
 
@@ -39,6 +40,16 @@ test "the CSV has a row for each bead at each station" with scenarios {
   })
 }
 
+// Runs the tool, and audits its output if it made a plan.
+fn run_audited(recipe: Recipe) -> CommandResult {
+  ran = run_command("{recipe.arguments()} --csv beads.csv")
+  if ran.exit_code == 0 {
+    audit.check(ran.stdout, read_file("beads.csv") else "", recipe)
+  }
+
+  ran
+}
+
 type Plate = Int where 8 <= it <= 30
 type RootFace = Int where 0 <= it <= 3
 type Bevel = Int where 15 <= it <= 45
@@ -53,23 +64,17 @@ test "the output of any workable recipe keeps the spec's rules" (
   least: LeastArea,
   spread: AreaSpread,
 ) with scenarios {
-  with_tool(() => {
-    ran = run_command(
-      "--seed {seed} --length 900 --spacing 60 --thickness {plate} --root-face {root_face} "
-        + "--bevel {bevel} --min-area {least} --max-area {least + spread} --max-layer 8 "
-        + "--csv beads.csv"
-    )
-    expect ran.exit_code == 0
+  recipe = Recipe {
+    seed,
+    thickness: F64(plate),
+    root_face: F64(root_face),
+    bevel: F64(bevel),
+    min_area: F64(least),
+    max_area: F64(least + spread),
+    max_layer: 8.0,
+  }
 
-    audit.check(ran.stdout, read_file("beads.csv") else "", audit.Limits {
-      thickness: F64(plate),
-      root_face: F64(root_face),
-      min_area: F64(least),
-      max_area: F64(least + spread),
-      cap_height: 1.5,
-      max_reinforcement: 3.0,
-    })
-  })
+  with_tool(() => { expect run_audited(recipe).exit_code == 0 })
 }
 
 test "the drawing has the key sections, or all of them if asked" with scenarios {

@@ -1,0 +1,32 @@
+// Recipes as a user writes them, for the tests that run the tool and audit its output.
+
+// Lengths are in mm, areas in mm² and bevels in degrees. The defaults are the tool's, except that
+// the seam is shorter and has fewer stations.
+pub data Recipe {
+  seed: u64 = 1,
+  length: F64 = 900.0,
+  spacing: F64 = 60.0,
+  wavelength: F64 = 600.0,
+  thickness: F64 = 25.0,
+  root_face: F64 = 1.5,
+  gap: F64 = 4.0,
+  gap_wander: F64 = 2.0,
+  bevel: F64 = 25.0,
+  bevel_wander: F64 = 5.0,
+  min_area: F64 = 16.0,
+  max_area: F64 = 22.0,
+  layer: F64 = 3.0,
+  min_layer: F64 = 1.5,
+  max_layer: F64 = 6.5,
+  cap_height: F64 = 1.5,
+  max_reinforcement: F64 = 3.0,
+}
+
+pub fn Recipe.arguments(self) -> Text {
+  "--seed {@seed} --length {@length} --spacing {@spacing} --wavelength {@wavelength} "
+    + "--thickness {@thickness} --root-face {@root_face} --gap {@gap} --gap-wander {@gap_wander} "
+    + "--bevel {@bevel} --bevel-wander {@bevel_wander} "
+    + "--min-area {@min_area} --max-area {@max_area} "
+    + "--layer {@layer} --min-layer {@min_layer} --max-layer {@max_layer} "
+    + "--cap-height {@cap_height} --max-reinforcement {@max_reinforcement}"
+}
