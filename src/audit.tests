@@ -127,7 +127,7 @@ fn check_station(index: Int, layers: Section, recipe: Recipe) {
 }
 
 // Returns the lines below this title, with one space between their cells.
-fn lines_under(report: Str, title: Str) -> List<Text> {
+pub fn lines_under(report: Str, title: Str) -> List<Text> {
   lines = report.lines()
   start = lines.find_where(line => line.starts_with(title)) else panic("there's no {title}")
 

@@ -77,6 +77,126 @@ test "the output of any workable recipe keeps the spec's rules" (
   with_tool(() => { expect run_audited(recipe).exit_code == 0 })
 }
 
+const narrow_gap = Recipe {
+  thickness: 60.0,
+  gap: 8.0,
+  gap_wander: 3.0,
+  bevel: 1.5,
+  bevel_wander: 1.0,
+}
+
+const thin_plate = Recipe { thickness: 6.0, gap: 3.0, gap_wander: 1.5, bevel: 30.0 }
+
+test "joints of unusual shapes have plans that keep the rules" with scenarios {
+  recipe = each(
+    narrow_gap,
+    thin_plate,
+
+    // Square grooves, by having no bevel and by having a root face as thick as the plate.
+    Recipe { thickness: 12.0, gap: 9.0, gap_wander: 4.0, bevel: 0.0, bevel_wander: 0.0 },
+    Recipe { thickness: 12.0, root_face: 12.0, gap: 9.0, gap_wander: 4.0 },
+
+    // A closed root, with and without a root face, and one whose gap can all but close.
+    Recipe { gap: 0.0, gap_wander: 0.0, bevel: 40.0, max_layer: 9.0 },
+    Recipe { gap: 0.0, gap_wander: 0.0, root_face: 0.0, bevel: 40.0 },
+    Recipe { gap: 2.001, gap_wander: 2.001, bevel: 35.0 },
+
+    // The flattest bevels, and a gap that's wider than the plate is thick.
+    Recipe { thickness: 8.0, bevel: 75.0 },
+    Recipe { thickness: 8.0, gap: 40.0, gap_wander: 15.0 },
+
+    // A cap that's level with the plate, and one that takes several layers.
+    Recipe { cap_height: 0.0, max_reinforcement: 0.0 },
+    Recipe { cap_height: 9.0, max_reinforcement: 9.5 },
+
+    // A single pass, and a seam that ends between two multiples of the spacing.
+    Recipe { thickness: 2.0, gap: 5.0, gap_wander: 0.5, length: 130.5 },
+  )
+
+  with_tool(() => { expect run_audited(recipe).exit_code == 0 })
+}
+
+test "the audit meets breakpoints of both kinds" with scenarios {
+  with_tool(() => {
+    expect run_audited(narrow_gap).stdout.contains(" flush\n")
+    expect run_audited(thin_plate).stdout.contains(" step\n")
+  })
+}
+
+// Each of these is a number of thousandths of a millimeter, or hundredths of another unit.
+type Plates = Int where 1_000 <= it <= 20_000
+type Gaps = Int where 0 <= it <= 12_000
+type Heights = Int where 0 <= it <= 4_000
+type Bevels = Int where 0 <= it <= 4_000
+type Areas = Int where 0 <= it <= 1_500
+type Percent = Int where 0 <= it <= 100
+
+// A recipe with each limit given as a step from another, so that the tool accepts all of them.
+data AnyRecipe {
+  seed: u64,
+  thickness: Plates,
+  root_face: Percent,
+  gap: Gaps,
+  gap_wander: Percent,
+  bevel: Bevels,
+  bevel_wander: Percent,
+  least_area: Areas,
+  area_spread: Areas,
+  least_layer: Heights,
+  layer_spreads: (Heights, Heights),
+  cap_height: Heights,
+  cap_spread: Heights,
+}
+
+fn AnyRecipe.recipe(self) -> Recipe {
+  (min_area, min_layer) = (300 + @least_area, 500 + @least_layer / 2)
+  Recipe {
+    seed: @seed,
+    length: 700.0,
+    spacing: 100.0,
+    thickness: F64(@thickness) / 1_000.0,
+    root_face: F64(@thickness * @root_face / 100) / 1_000.0,
+    gap: F64(@gap) / 1_000.0,
+    gap_wander: F64(@gap * @gap_wander / 100) / 1_000.0,
+    bevel: F64(@bevel) / 100.0,
+    bevel_wander: F64(@bevel * @bevel_wander / 100) / 100.0,
+    min_area: F64(min_area) / 100.0,
+    max_area: F64(min_area + @area_spread) / 100.0,
+    min_layer: F64(min_layer) / 1_000.0,
+    layer: F64(min_layer + @layer_spreads.0) / 1_000.0,
+    max_layer: F64(min_layer + @layer_spreads.0 + @layer_spreads.1) / 1_000.0,
+    cap_height: F64(@cap_height) / 1_000.0,
+    max_reinforcement: F64(@cap_height + @cap_spread) / 1_000.0,
+  }
+}
+
+test "any recipe gets a plan that keeps the rules, or a refusal and nothing else" (drawn: AnyRecipe)
+    with scenarios {
+  with_tool(() => {
+    ran = run_audited(drawn.recipe())
+    if ran.exit_code == 0 {
+      expect ran.stderr == ""
+    } else {
+      expect ran.exit_code == 1 and ran.stderr.starts_with("groovefill: found no plan: ")
+      expect ran.stdout == "" and read_file("beads.csv") is none
+    }
+  })
+}
+
+// Returns the gap and the bevels at each station, as they're printed.
+fn grooves_of(recipe: Recipe) -> List<Text> {
+  rows = audit.lines_under(run_audited(recipe).stdout, "Beads per station")
+  rows[1..].map(row => row.words().list()[2..5].join(" "))
+}
+
+test "the seed picks the seam, and the wavelength stretches it" with scenarios {
+  with_tool(() => {
+    usual = grooves_of(Recipe {})
+    expect grooves_of(Recipe { length: 1_800.0, spacing: 120.0, wavelength: 1_200.0 }) == usual
+    expect grooves_of(Recipe { seed: 2 }) != usual
+  })
+}
+
 test "the drawing has the key sections, or all of them if asked" with scenarios {
   with_tool(() => {
     expect run_command("{square} --spacing 1 --svg key.svg").exit_code == 0
