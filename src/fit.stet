@@ -1,5 +1,5 @@
 // Finds how high a layer has to be, at one station, for its beads to have an allowed area.
-import ./groove { Area, Groove, Height }
+import ./groove { Area, Groove, Height, area_never_shrinks }
 
 // The heights that a layer's top may have at one station, and the one that it should be nearest.
 pub data Window { low: Height, aim: Height, high: Height } where low <= aim <= high
@@ -38,6 +38,14 @@ pub fn nearest_top(groove: Groove, bottom: Height, window: Window, allowed: Area
       and allowed.least <= groove.area_between(bottom, top) <= allowed.most
   }
 
+  // No top that fits is missed, and none is nearer to the aim.
+  claim every other in window.low..=window.high {
+    if allowed.least <= groove.area_between(bottom, other) <= allowed.most {
+      result is some(top) and (top - window.aim).abs() <= (other - window.aim).abs()
+    }
+  }
+
+  proof area_never_shrinks(groove)
   below = groove.area_below(bottom)
   at_aim = groove.area_between(bottom, window.aim)
   top = if at_aim < allowed.least {

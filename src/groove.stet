@@ -112,6 +112,17 @@ pub proof fn walls_enclose_area(groove: Groove, bottom: Height, top: Height) {
   walls_enclose_exact_area(groove, bottom, top)
 }
 
+// The searches for a height rely on this.
+pub proof fn area_never_shrinks(groove: Groove) {
+  claim every low: Height {
+    every high: Height {
+      if low <= high { groove.area_below(low) <= groove.area_below(high) }
+    }
+  } by {
+    if low <= high { walls_enclose_exact_area(groove, low, high) }
+  }
+}
+
 proof fn walls_enclose_exact_area(groove: Groove, bottom: Height, top: Height) {
   require bottom <= top
   decreases top

@@ -3,9 +3,21 @@ import ./fit { Window, first_height_holding }
 import ./groove { Groove, Height, Length }
 import ./process { Process }
 
+// Says that this many layers of an allowed thickness, laid on `bottom`, can end between the cap
+// height and the allowed reinforcement.
+pub spec fn can_end_in_cap(thickness: Length, bottom: Int, layers: Int, process: Process) -> Bool {
+  bottom + layers * process.max_layer >= thickness + process.cap_height
+    and bottom + layers * process.min_layer <= thickness + process.max_reinforcement
+}
+
 // Returns each number of layers that could end in the cap, starting with the one that's nearest to
 // the preferred thickness.
 pub fn layer_counts(thickness: Length, process: Process) -> List<Int> {
+  claim every count in result { can_end_in_cap(thickness, 0, count, process) and count >= 1 }
+  claim every count: Int {
+    if count >= 1 and can_end_in_cap(thickness, 0, count, process) { result.has(count) }
+  }
+
   cap = thickness + process.cap_height
   fewest = max(cap.ceil_div(process.max_layer), 1)
   most = (thickness + process.max_reinforcement) / process.min_layer
@@ -37,6 +49,15 @@ pub fn window(
   layers_above: Size,
   process: Process,
 ) -> Window? {
+  claim (result is not none) == can_end_in_cap(thickness, bottom, layers_above + 1, process)
+  claim if result is some(found) {
+    every top: Int {
+      (found.low <= top <= found.high)
+        == (process.min_layer <= top - bottom <= process.max_layer
+          and can_end_in_cap(thickness, top, layers_above, process))
+    }
+  }
+
   cap = thickness + process.cap_height
   ceiling = thickness + process.max_reinforcement
   low = max(bottom + process.min_layer, cap - layers_above * process.max_layer)

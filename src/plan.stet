@@ -66,6 +66,12 @@ pub fn Plan.fills_at(self, station: Size) -> List<Fill> { @layers.map(each => ea
 // Returns whether the beads that end at this breakpoint could not have reached the new top, so that
 // the layer's surface jumps there.
 pub fn Plan.is_step(self, layer: Layer, point: Breakpoint) -> Bool {
+  spec here = layer.fills[point.station]
+  spec groove_here = @seam.stations[point.station].groove
+  claim result
+    == not (is_in_range(groove_here, Fill { ..here, count: point.before }, @process)
+      and is_in_range(groove_here, Fill { ..here, count: point.after }, @process))
+
   (groove, fill) = (@seam.stations[point.station].groove, layer.fills[point.station])
   area = groove.area_between(fill.bottom, fill.top)
   not @process.layer_areas(point.before, point.after).has(area)
