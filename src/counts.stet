@@ -54,11 +54,16 @@ fn best_route(
   process: Process,
   spacing: Distance,
 ) -> Route? {
+  claim (result is not none) == (site.top_for(process, count) is not none)
+  claim if result is some(route) { route.count == count }
+
   own_cost = stretch_cost(site, try site.top_for(process, count), count, process, spacing)
   if earlier.is_empty() { return Route { count, cost: own_cost, from: 0 } }
 
   var best: Route? = none
   for from, route in earlier {
+    invariant if best is some(known) { known.count == count } else { from == 0 }
+
     cost = route.cost
       + if route.count == count {
         own_cost
@@ -77,12 +82,24 @@ fn best_route(
 
 // Returns a count for each site.
 pub fn choose(sites: [Site], process: Process, spacing: Distance) -> List<Count> {
+  claim if succeeds {
+    result.size == sites.size
+      and every index, count in result { sites[index].top_for(process, count) is not none }
+  }
+
   (fewest, most) = counts_to_try(sites, process)
 
   var routes_by_station = List<List<Route>>(), routes = List<Route>()
   for station, site in sites {
+    invariant routes_by_station.size == station
+    invariant every index, choices in routes_by_station {
+      every route in choices { sites[index].top_for(process, route.count) is not none }
+    }
+
     var extended = List<Route>()
     for count in fewest..=most {
+      invariant every route in extended { site.top_for(process, route.count) is not none }
+
       if best_route(routes, site, count, process, spacing) is some(route) { extended.push(route) }
     }
 
@@ -93,7 +110,12 @@ pub fn choose(sites: [Site], process: Process, spacing: Distance) -> List<Count>
 
   var at = routes.find_min_by(route => route.cost) else panic("a seam has stations")
   var counts = List<Count>()
-  for choices in reverse routes_by_station {
+  for station, choices in reverse routes_by_station {
+    invariant counts.size == sites.size - station
+    invariant every index, count in counts {
+      sites[sites.size - 1 - index].top_for(process, count) is not none
+    }
+
     counts.push(choices[at].count)
     at = choices[at].from
   }

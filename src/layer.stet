@@ -67,6 +67,10 @@ pub fn Layer.lay(sites: [Site], counts: [Count], process: Process) -> Layer? {
     }
   }
 
+  claim if every index, site in sites { site.top_for(process, counts[index]) is not none } {
+    result is not none
+  }
+
   var fills = List<Fill>()
   for index, site in sites {
     (before, count) = (counts[max(index - 1, 0)], counts[index])
