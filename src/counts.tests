@@ -52,3 +52,56 @@ test "counts are found just when some would fit" (widths: [Width; 5], slack: Sla
 
   expect Layer.lay(sites, counts, arc_process) is not none
 }
+
+// Returns what a layer with these counts costs, or none if they don't fit. It's worked out from the
+// layer as it's laid, with the weights written out again, so that a change to them is noticed.
+fn cost_of(sites: [Site], counts: [Count], spacing_mm: F64) -> F64? {
+  layer = try Layer.lay(sites, counts, arc_process)
+
+  var cost = 0.0
+  for index, fill in layer.fills {
+    area = sites[index].groove.area_between(fill.bottom, fill.top)
+    off_level_mm = F64((fill.top - 2_000).abs()) / 1_000.0
+    off_middle = (F64(area / fill.count) / 19e6 - 1.0).abs()
+    cost += (off_level_mm + 0.001 * off_middle) * spacing_mm
+
+    before = counts[max(index - 1, 0)]
+    if before == fill.count { continue }
+    cost += if before * 16_000_000 <= area <= before * 22_000_000 { 5.0 } else { 1_000.0 }
+  }
+
+  cost
+}
+
+type SpacingMm = Int where 1 <= it <= 2_000
+
+test "no other counts cost less" (widths: [Width; 4], slack: Slack, spacing_mm: SpacingMm) {
+  sites = square_sites(widths.map(width => Int(width)), slack)
+  fitting = sites.map(site => {
+    List
+      .filled_by(8, fewer => fewer + 1)
+      .filter(count => site.top_for(arc_process, count) is not none)
+  })
+
+  var costs = List<F64>()
+  for first in fitting[0] {
+    for second in fitting[1] {
+      for third in fitting[2] {
+        for fourth in fitting[3] {
+          costs.push(
+            cost_of(sites, [first, second, third, fourth], F64(spacing_mm))
+              else panic("each count fits")
+          )
+        }
+      }
+    }
+  }
+
+  chosen = choose(sites, arc_process, spacing_mm * 1_000) catch _ {
+    expect costs.is_empty()
+    return
+  }
+
+  expect cost_of(sites, chosen, F64(spacing_mm)) is some(cost)
+    and costs.all(other => cost <= other + 1e-6)
+}
