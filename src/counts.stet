@@ -20,7 +20,7 @@ const step_cost = 1_000.0
 // enough to settle ties in favor of beads that have room to spare.
 const off_middle_weight = 0.001
 
-// No count keeps the layer's beads in range at this station.
+// None of the counts that were tried fits at this station.
 pub data Stuck { station: Size }
 
 // Returns the fewest and the most beads that are worth trying. Every station's ideal count is

@@ -1,0 +1,164 @@
+// Plans a fixed set of recipes, and counts how well the search did. The claims only say that a plan
+// keeps the rules, which a search that refused everything would too.
+//
+// The figures are exact, so that a gain can't hide a later loss. If a change improves one, record
+// the new figure. If it makes one worse, that's a cost for the commit to explain.
+import random
+import ./groove { Groove }
+import ./plan { Plan }
+import ./process { Process }
+import ./samples
+import ./seam { Joint, Seam }
+
+// Each column is a range to draw from, in millimeters or degrees.
+table Family | plate: (Int, Int) | gap: (Int, Int) | bevel: (Int, Int) {
+  thin       | (4, 10)           | (2, 6)          | (20, 45)
+  thick      | (10, 25)          | (1, 6)          | (15, 45)
+  narrow     | (15, 30)          | (5, 12)         | (1, 6)
+  square     | (3, 12)           | (3, 14)         | (0, 0)
+}
+
+// Returns a whole number of tenths in this range, multiplied by `unit`.
+fn draw(edit rng: random.Rng, range: (Int, Int), unit: Int) -> Int {
+  (range.0 * 10 + rng.below((range.1 - range.0) * 10 + 1)) * unit / 10
+}
+
+fn Family.recipe(self, seed: u64) -> (Joint, Process) {
+  var rng = random.new(seed)
+  (gap, bevel) = (draw(edit rng, @gap, 1_000), draw(edit rng, @bevel, 100))
+  joint = Joint {
+    length: 1_000_000,
+    spacing: 25_000,
+    wavelength: 500_000,
+    thickness: draw(edit rng, @plate, 1_000),
+    root_face: draw(edit rng, (0, 3), 1_000),
+    gap,
+    gap_wander: gap * rng.below(61) / 100,
+    bevel,
+    bevel_wander: bevel * rng.below(26) / 100,
+  }
+
+  (min_area, cap_height) = (draw(edit rng, (6, 20), 1_000_000), draw(edit rng, (0, 2), 1_000))
+  process = Process {
+    min_area,
+    max_area: min_area * (115 + rng.below(60)) / 100,
+    layer: draw(edit rng, (2, 4), 1_000),
+    min_layer: draw(edit rng, (1, 2), 1_000),
+    max_layer: draw(edit rng, (4, 8), 1_000),
+    cap_height,
+    max_reinforcement: cap_height + draw(edit rng, (0, 2), 1_000) + 500,
+  }
+
+  (joint, process)
+}
+
+// The model tries every height that's a multiple of this. So it may miss a plan, but any that it
+// finds is real.
+const step = 100
+
+// Returns the numbers of layers that can fill this groove, as a bit for each.
+fn possible_layer_counts(groove: Groove, process: Process) -> u64 {
+  highest = (groove.thickness + process.max_reinforcement) / step
+  areas = List.filled_by(highest + 1, level => groove.area_below(level * step))
+
+  var ways = List.filled(highest + 1, u64(0)), to_cap = u64(0)
+  ways[0] = 1
+  for top in 1..=highest {
+    for bottom in max(top - process.max_layer / step, 0)..=top - process.min_layer.ceil_div(step) {
+      area = areas[top] - areas[bottom]
+      beads = area / process.min_area
+      if beads >= 1 and area <= beads * process.max_area { ways[top] |= ways[bottom] << 1 }
+    }
+
+    if top * step >= groove.thickness + process.cap_height { to_cap |= ways[top] }
+  }
+
+  to_cap
+}
+
+// Any count may follow any other, so the stations only have to agree on the number of layers.
+fn model_finds_plan(seam: Seam, process: Process) -> Bool {
+  var shared = u64.max_value()
+  for station in seam.stations {
+    shared &= possible_layer_counts(station.groove, process)
+    if shared == 0 { return false }
+  }
+
+  true
+}
+
+data Census {
+  planned: Int = 0,
+  missed: List<Int> = [],  // The seeds that were refused, though the model found a plan.
+  layers: Int = 0,
+  breakpoints: Int = 0,
+  steps: Int = 0,
+}
+
+fn census(recipe_for: fn(u64) -> (Joint, Process)) -> Census {
+  var tally = Census {}
+  for seed in 0..250 {
+    (joint, process) = recipe_for(u64(seed))
+    generated = seam.generate(joint, u64(seed))
+    planned = Plan.new(generated, process) catch _ {
+      if model_finds_plan(generated, process) { tally.missed.push(seed) }
+      continue
+    }
+
+    tally.planned += 1
+    tally.layers += planned.layers.size
+    for layer in planned.layers {
+      points = layer.breakpoints()
+      tally.breakpoints += points.size
+      tally.steps += points.count(point => planned.is_step(layer, point))
+    }
+  }
+
+  tally
+}
+
+test "the default recipe" {
+  joint = Joint {
+    ..samples.joint,
+    length: 2_000_000,
+    spacing: 20_000,
+    wavelength: 600_000,
+    gap: 4_000,
+    gap_wander: 2_000,
+    bevel: 2_500,
+    bevel_wander: 500,
+  }
+
+  expect census(_ => (joint, samples.arc_process))
+    == Census { planned: 250, missed: [], layers: 2_250, breakpoints: 723, steps: 0 }
+}
+
+test "thin plates" {
+  expect census(seed => Family.thin.recipe(seed))
+    == Census { planned: 220, missed: [193], layers: 610, breakpoints: 118, steps: 68 }
+}
+
+test "thick plates" {
+  expect census(seed => Family.thick.recipe(seed))
+    == Census { planned: 213, missed: [], layers: 1_351, breakpoints: 166, steps: 32 }
+}
+
+test "narrow grooves" {
+  expect census(seed => Family.narrow.recipe(seed)) == Census {
+    planned: 238,
+    missed: [16, 165, 185, 197, 226, 235, 236],
+    layers: 1_869,
+    breakpoints: 1_114,
+    steps: 546,
+  }
+}
+
+test "square grooves" {
+  expect census(seed => Family.square.recipe(seed)) == Census {
+    planned: 201,
+    missed: [43, 149, 163, 191, 206, 226],
+    layers: 592,
+    breakpoints: 470,
+    steps: 289,
+  }
+}
