@@ -18,6 +18,12 @@ pub fn layer_counts(thickness: Length, process: Process) -> List<Int> {
     if count >= 1 and can_end_in_cap(thickness, 0, count, process) { result.has(count) }
   }
 
+  spec height = thickness + process.cap_height
+  claim every index in 1..result.size {
+    (result[index - 1] * process.layer - height).abs()
+      <= (result[index] * process.layer - height).abs()
+  }
+
   cap = thickness + process.cap_height
   fewest = max(cap.ceil_div(process.max_layer), 1)
   most = (thickness + process.max_reinforcement) / process.min_layer

@@ -31,6 +31,20 @@ fn write_out(plan: Plan, options: Options) {
 }
 
 fn main() -> u8 {
+  // Only a plan is ever saved or printed, and it's the one for the options that were given.
+  claim never uses files except [write_out]
+  claim never uses Stdout except [write_out, cli.read, cli.report]
+  claim before write_out(plan, given) {
+    plan.seam.joint == given.joint()
+      and plan.seam.seed == given.seed
+      and plan.process == given.process()
+  }
+
+  claim if Plan.new failed { result == 1 and write_out never called }
+  claim if result == 0 {
+    after Plan.new(_, _) returned _ { write_out returned _ }
+  }
+
   options = cli.read<Options>("groovefill") catch e { return cli.report(e) }
   planned = Plan.new(seam.generate(options.joint(), options.seed), options.process()) catch e {
     return io.report(1, "groovefill: found no plan: {system.unquoted_line(report.explain(e))}")

@@ -44,7 +44,7 @@ pub type NoPlan =
   | stuck(layer: Size, position: Int)  // This is where the first try ended.
 
 // Returns a plan with as near to the preferred layer thickness as it can find.
-pub fn Plan.new(take seam: Seam, process: Process) -> Plan {
+pub fn Plan.new(take seam: Seam, process: Process) -> Plan uses nothing {
   claim if succeeds { result.seam == old seam and result.process == process }
 
   var first_failure: NoPlan? = none
