@@ -3,7 +3,7 @@
 import csv
 import ./recipes { Recipe }
 
-data Bead {
+pub data Bead {
   station: Int,
   position_mm: F64,
   gap_mm: F64,
@@ -39,11 +39,11 @@ fn wall(gap: F64, bevel: F64, height: F64, recipe: Recipe) -> F64 {
   gap / 2.0 + rise * (bevel.to_radians().tan() * 1e5).round() / 1e5
 }
 
-fn Bead.left_wall(self, height: F64, recipe: Recipe) -> F64 {
+pub fn Bead.left_wall(self, height: F64, recipe: Recipe) -> F64 {
   -wall(@gap_mm, @left_bevel_deg, height, recipe)
 }
 
-fn Bead.right_wall(self, height: F64, recipe: Recipe) -> F64 {
+pub fn Bead.right_wall(self, height: F64, recipe: Recipe) -> F64 {
   wall(@gap_mm, @right_bevel_deg, height, recipe)
 }
 
@@ -99,7 +99,7 @@ fn check_layer(beads: [Bead], recipe: Recipe) {
 }
 
 // One station's rows of the CSV, as a list of beads for each layer.
-type Section = List<List<Bead>>
+pub type Section = List<List<Bead>>
 
 fn check_station(index: Int, layers: Section, recipe: Recipe) {
   first = layers[0][0]
@@ -225,12 +225,16 @@ fn check_breakpoints(report: Str, sections: [Section], recipe: Recipe) {
     }
 }
 
-pub fn check(report: Str, bead_csv: Str, recipe: Recipe) {
+pub fn read_sections(bead_csv: Str) -> List<Section> {
   var sections = List<Section>()
   for beads in csv.decode<Bead>(bead_csv, ',').chunks_by(bead => bead.station) {
     sections.push(beads.chunks_by(bead => bead.layer).map(layer => copy layer))
   }
 
+  sections
+}
+
+pub fn check(report: Str, sections: [Section], recipe: Recipe) {
   for index, layers in sections {
     expect layers.size == sections[0].size
     expect (layers[0][0].position_mm == recipe.length) == (index == sections.size - 1)

@@ -1,6 +1,7 @@
 // These tests run the real main on a simulated machine.
 import server/scenarios { CommandResult, read_file, run_command, start_command }
 import ./audit
+import ./drawing_audit
 import ./recipes { Recipe }
 
 fn with_tool(scene: fn()) { scenarios.run(main, autostart: false, scene) }
@@ -42,11 +43,12 @@ test "the CSV has a row for each bead at each station" with scenarios {
 
 // Runs the tool, and audits its output if it made a plan.
 fn run_audited(recipe: Recipe) -> CommandResult {
-  ran = run_command("{recipe.arguments()} --csv beads.csv")
-  if ran.exit_code == 0 {
-    audit.check(ran.stdout, read_file("beads.csv") else "", recipe)
-  }
+  ran = run_command("{recipe.arguments()} --csv beads.csv --svg plan.svg --all-sections")
+  if ran.exit_code != 0 { return ran }
 
+  sections = audit.read_sections(read_file("beads.csv") else "")
+  audit.check(ran.stdout, sections, recipe)
+  drawing_audit.check(read_file("plan.svg") else "", sections, recipe)
   ran
 }
 
@@ -178,7 +180,7 @@ test "any recipe gets a plan that keeps the rules, or a refusal and nothing else
       expect ran.stderr == ""
     } else {
       expect ran.exit_code == 1 and ran.stderr.starts_with("groovefill: found no plan: ")
-      expect ran.stdout == "" and read_file("beads.csv") is none
+      expect ran.stdout == "" and read_file("beads.csv") is none and read_file("plan.svg") is none
     }
   })
 }
