@@ -118,6 +118,29 @@ test "joints of unusual shapes have plans that keep the rules" with scenarios {
   with_tool(() => { expect run_audited(recipe).exit_code == 0 })
 }
 
+test "the largest joint that's allowed keeps the rules" with scenarios {
+  recipe = Recipe {
+    length: 1_000_000_000.0,
+    spacing: 500_000_000.0,
+    wavelength: 1_000_000_000.0,
+    thickness: 1_000.0,
+    root_face: 0.0,
+    gap: 1_000.0,
+    gap_wander: 0.0,
+    bevel: 80.0,
+    bevel_wander: 0.0,
+    min_area: 90_000.0,
+    max_area: 100_000.0,
+    layer: 1_000.0,
+    min_layer: 0.001,
+    max_layer: 1_000.0,
+    cap_height: 1_000.0,
+    max_reinforcement: 1_000.0,
+  }
+
+  with_tool(() => { expect run_audited(recipe).exit_code == 0 })
+}
+
 test "the audit meets breakpoints of both kinds" with scenarios {
   with_tool(() => {
     expect run_audited(narrow_gap).stdout.contains(" flush\n")
