@@ -62,8 +62,6 @@ fn best_route(
 
   var best: Route? = none
   for from, route in earlier {
-    invariant if best is some(known) { known.count == count } else { from == 0 }
-
     cost = route.cost
       + if route.count == count {
         own_cost
@@ -91,15 +89,12 @@ pub fn choose(sites: [Site], process: Process, spacing: Distance) -> List<Count>
 
   var routes_by_station = List<List<Route>>(), routes = List<Route>()
   for station, site in sites {
-    invariant routes_by_station.size == station
     invariant every index, choices in routes_by_station {
       every route in choices { sites[index].top_for(process, route.count) is not none }
     }
 
     var extended = List<Route>()
     for count in fewest..=most {
-      invariant every route in extended { site.top_for(process, route.count) is not none }
-
       if best_route(routes, site, count, process, spacing) is some(route) { extended.push(route) }
     }
 

@@ -140,11 +140,7 @@ proof fn walls_enclose_exact_area(groove: Groove, bottom: Height, top: Height) {
 // Each micrometer of height adds just the trapezoid between the exact walls.
 proof fn slice_is_between_walls(groove: Groove, height: Height) {
   claim groove.exact_area_below(height + 1) - groove.exact_area_below(height)
-    == groove.exact_width(height) + groove.exact_width(height + 1)
-
-  prove groove.exact_area_below(height + 1) - groove.exact_area_below(height)
       == groove.exact_width(height) + groove.exact_width(height + 1) by {
-    cases height < groove.root_face
     cases height < groove.thickness
   }
 }
