@@ -33,26 +33,51 @@ Layers are laid from the root up, and each aims to be level. Where the groove wa
 grow or shrink within their range. Past that, the layer either sinks or rises a little, or gains or
 loses a bead, whichever costs less over the whole seam.
 
-The search doesn't go back to move a lower layer, so it can miss a plan. On random recipes for 4 to
-25 mm plate it missed about 1 in 100 of those that had one. A wider range of areas helps. A 100 m
-seam with a station every millimeter takes a few seconds.
+The search doesn't go back to move a lower layer, so it can miss a plan. Of the random recipes in
+[src/census.tests](src/census.tests) that are known to have one, it misses 1 of 434 V grooves, and
+13 of 452 narrow or square ones. A wider range of areas helps. A 100 m seam with a station every
+millimeter takes a few seconds.
 
 ## What's proved, and what isn't
 Proved, for every plan that's made, at every station:
-- Every bead's area, as an equal share of its layer's, is within the process's range. Areas are
-  exact to a square micrometer for the bevels' slopes, which are rounded to five places.
-- A layer's count changes at each of its breakpoints, and nowhere else.
-- The beads of a layer reach from wall to wall, and meet without overlapping, at any height.
+- Every bead's area, as an equal share of its layer's, is within the process's range. A layer's area
+  is exact to a square micrometer for the bevels' slopes, which are rounded to five places.
+- That's also the area inside the bead's own outline, give or take a strip that's 0.003 mm wide and
+  as high as the layer.
+- A layer's count changes at each of its breakpoints, and nowhere else. A breakpoint is a `step`
+  just when the old count would be out of range there.
+- The beads of a layer reach from wall to wall, meet without overlapping, and are equally wide to
+  within a micrometer, at any height.
+- The walls stand where the station's gap and slopes put them, and enclose the area that the beads
+  share. The walls are rounded to micrometers.
 - The first layer starts at the root, each of the others lies on the one below, and all have an
   allowed thickness.
 - The final layer reaches the cap height, and no layer goes past the allowed reinforcement.
+- The station is at a multiple of the spacing or at the seam's end, and none is left out. Its groove
+  has the recipe's thickness and root face, and the slopes of its own two bevels. That a slope is
+  its bevel's tangent is only tested, for all 8,001 bevels.
 
-Checked on every run, which stops if they fail: the gap and the bevels are within their tolerances,
-and the counts that the search chose really fit.
+Proved of the search, though not that it finds a plan whenever there is one:
+- Its list of numbers of layers has all that could end in the cap, nearest the preferred thickness
+  first.
+- Given a range of areas for a layer, it finds the allowed height that's nearest its aim, if any.
+- The counts that it chooses fit at every station.
+
+Proved of the command: if it finds no plan, it exits with 1, saves nothing, and prints nothing on
+standard output. Making the seam and the plan can't read the clock, a file or the system's random
+numbers.
+
+The proofs stop at the plan, before it's turned into text. They're about runs that finish, and don't
+rule out a crash or running out of memory.
+
+Checked on every run, which stops if it fails: the gap and the bevels are within their tolerances.
 
 Only tested:
-- That the seam is smooth, and that a seed always gives the same one.
-- That a plan is found for ordinary recipes, and has few breakpoints.
-- Where the walls are for a given gap and bevel, and the labels `flush` and `step`.
-- That the table, the CSV and the SVG show the plan faithfully. An audit works the rules out again
-  from the printed numbers alone.
+- That the seam has no jumps or kinks, and that a seed gives the same one in each version.
+- That a plan is found for ordinary recipes, and has few breakpoints. The refusals, layers,
+  breakpoints and steps of 1,250 fixed recipes are counted exactly, and a slow search says which of
+  the refused ones had a plan. On short seams, a layer's counts are compared with all others.
+- That the options reach the recipe, and that the table, the CSV and the SVG show the plan
+  faithfully. An audit works the rules out again from the recipe and the CSV alone, and then checks
+  each cell of the tables, and the SVG's beads, plates, curves and breakpoints, against it. It runs
+  on generated recipes, and on square, narrow and closed grooves.
