@@ -40,7 +40,10 @@ fn main() -> u8 {
       and plan.process == given.process()
   }
 
-  claim if Plan.new failed { result == 1 and write_out never called }
+  claim if Plan.new failed {
+    result == 1 and write_out never called and cli.report never called
+  }
+
   claim if result == 0 {
     after Plan.new(_, _) returned _ { write_out returned _ }
   }
