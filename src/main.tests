@@ -1,5 +1,5 @@
 // These tests run the real main on a simulated machine.
-import server/scenarios { CommandResult, read_file, run_command, start_command }
+import server/scenarios { CommandResult, read_file, run_command, start_command, write_file }
 import ./audit
 import ./drawing_audit
 import ./recipes { Recipe }
@@ -239,6 +239,15 @@ test "the drawing doesn't replace the CSV" with scenarios {
     ran = run_command("{square} --csv out --svg ./out")
     expect ran.exit_code == 2 and ran.stderr.contains("--csv and --svg are the same file")
     expect (read_file("out") else "").starts_with("station,")
+  })
+}
+
+test "a file that's named for both outputs is left as it was" with scenarios {
+  with_tool(() => {
+    write_file("out", "last week's drawing")
+    ran = run_command("{square} --csv out --svg {each("out", "./out")}")
+    expect ran.exit_code == 2 and ran.stderr.contains("--csv and --svg are the same file")
+    expect ran.stdout == "" and read_file("out") == "last week's drawing"
   })
 }
 
