@@ -14,6 +14,13 @@ import ./seam
 
 // The table comes last, so that the files are saved even if its reader stops early.
 fn write_out(plan: Plan, options: Options) {
+  // If there are two files, neither is saved until they've been found to be different ones.
+  claim before io.save_or_print(_, _) {
+    if options.csv is some(csv) and options.svg is some(svg) {
+      last io.is_same_file(svg.path(), csv.path()) returned false
+    }
+  }
+
   if options.csv is some(file) {
     io.save_or_print(file.path(), add => bead_list.write(plan, add))
   }
