@@ -31,5 +31,5 @@
 - Sizes across the joint are at most 1000 mm, bevels at most 80° and beads at most 100,000 mm², so
   that the arithmetic is exact. There's no limit on the number of stations or beads, but a layer of
   thousands of beads is slow to plan.
-- Files are saved before the table is printed. If `--csv` and `--svg` name one file, it keeps the
-  CSV, and the tool exits with 2.
+- Files are saved before the table is printed. If `--csv` and `--svg` name one file, the tool exits
+  with 2. That file is left as it was, or holds the CSV if it's new.

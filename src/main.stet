@@ -12,6 +12,14 @@ import ./plan { Plan }
 import ./report
 import ./seam
 
+fn require_different_files(options: Options) {
+  if options.csv is some(csv) and options.svg is some(svg) {
+    if io.is_same_file(svg.path(), csv.path()) {
+      fail cli.invalid("groovefill", "--csv and --svg are the same file")
+    }
+  }
+}
+
 // The table comes last, so that the files are saved even if its reader stops early.
 fn write_out(plan: Plan, options: Options) {
   // If there are two files, neither is saved until they've been found to be different ones.
@@ -21,16 +29,14 @@ fn write_out(plan: Plan, options: Options) {
     }
   }
 
+  require_different_files(options)
   if options.csv is some(file) {
     io.save_or_print(file.path(), add => bead_list.write(plan, add))
   }
 
   if options.svg is some(file) {
-    // Two names can only be compared once the file exists.
-    if options.csv is some(other) and io.is_same_file(file.path(), other.path()) {
-      fail cli.invalid("groovefill", "--csv and --svg are the same file")
-    }
-
+    // Two names can only be compared once the file exists, and the CSV may have just made it.
+    require_different_files(options)
     io.save_or_print(file.path(), add => add(drawing.draw(plan, options.all_sections)))
   }
 
