@@ -118,6 +118,25 @@ test "joints of unusual shapes have plans that keep the rules" with scenarios {
   with_tool(() => { expect run_audited(recipe).exit_code == 0 })
 }
 
+test "a groove is filled even if its lower layers have to be off the middle area" with scenarios {
+  // Four layers of 3.125 mm would do, each with two beads of 12.5 mm². But three layers of
+  // mid-sized beads leave 3.5 mm, which is too much for two beads and too little for three.
+  recipe = Recipe {
+    thickness: 11.0,
+    gap: 8.0,
+    gap_wander: 0.0,
+    bevel: 0.0,
+    bevel_wander: 0.0,
+    min_area: 11.0,
+    max_area: 13.0,
+    min_layer: 2.0,
+    max_layer: 3.5,
+    max_reinforcement: 2.5,
+  }
+
+  with_tool(() => { expect run_audited(recipe).exit_code == 0 })
+}
+
 test "the largest joint that's allowed keeps the rules" with scenarios {
   recipe = Recipe {
     length: 1_000_000_000.0,
