@@ -4,11 +4,11 @@
 // The figures are exact, so that a gain can't hide a later loss. If a change improves one, record
 // the new figure. If it makes one worse, that's a cost for the commit to explain.
 import random
-import ./groove { Groove }
+import ./model
 import ./plan { Plan }
 import ./process { Process }
 import ./samples
-import ./seam { Joint, Seam }
+import ./seam { Joint }
 
 // Each column is a range to draw from, in millimeters or degrees.
 table Family | plate: (Int, Int) | gap: (Int, Int) | bevel: (Int, Int) {
@@ -52,41 +52,6 @@ fn Family.recipe(self, seed: u64) -> (Joint, Process) {
   (joint, process)
 }
 
-// The model tries every height that's a multiple of this. So it may miss a plan, but any that it
-// finds is real.
-const step = 100
-
-// Returns the numbers of layers that can fill this groove, as a bit for each.
-fn possible_layer_counts(groove: Groove, process: Process) -> u64 {
-  highest = (groove.thickness + process.max_reinforcement) / step
-  areas = List.filled_by(highest + 1, level => groove.area_below(level * step))
-
-  var ways = List.filled(highest + 1, u64(0)), to_cap = u64(0)
-  ways[0] = 1
-  for top in 1..=highest {
-    for bottom in max(top - process.max_layer / step, 0)..=top - process.min_layer.ceil_div(step) {
-      area = areas[top] - areas[bottom]
-      beads = area / process.min_area
-      if beads >= 1 and area <= beads * process.max_area { ways[top] |= ways[bottom] << 1 }
-    }
-
-    if top * step >= groove.thickness + process.cap_height { to_cap |= ways[top] }
-  }
-
-  to_cap
-}
-
-// Any count may follow any other, so the stations only have to agree on the number of layers.
-fn model_finds_plan(seam: Seam, process: Process) -> Bool {
-  var shared = u64.max_value()
-  for station in seam.stations {
-    shared &= possible_layer_counts(station.groove, process)
-    if shared == 0 { return false }
-  }
-
-  true
-}
-
 data Census {
   planned: Int = 0,
   missed: List<Int> = [],  // The seeds that were refused, though the model found a plan.
@@ -101,7 +66,7 @@ fn census(recipe_for: fn(u64) -> (Joint, Process)) -> Census {
     (joint, process) = recipe_for(u64(seed))
     generated = seam.generate(joint, u64(seed))
     planned = Plan.new(generated, process) catch _ {
-      if model_finds_plan(generated, process) { tally.missed.push(seed) }
+      if model.finds_plan(generated, process) { tally.missed.push(seed) }
       continue
     }
 

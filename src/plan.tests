@@ -1,3 +1,5 @@
+import random
+import ./model
 import ./samples { arc_process }
 import ./seam { Joint }
 
@@ -62,5 +64,42 @@ test "an ordinary seam always has a plan" (seed: u64, plate: Plate) {
     }
 
     expect 1_500 <= height - joint.thickness <= 3_000
+  }
+}
+
+// Returns a short seam, and a process whose ranges are so tight that there's often no plan.
+fn tight_recipe(edit rng: random.Rng) -> (Seam, Process) {
+  (gap, bevel) = (2_000 + 500 * rng.below(20), rng.below(6) * rng.below(6) * 100)
+  joint = Joint {
+    ..samples.joint,
+    length: 300_000,
+    spacing: 100_000,
+    thickness: 4_000 + 500 * rng.below(40),
+    root_face: 1_000 * rng.below(4),
+    gap,
+    gap_wander: 500 * rng.below(4),
+    bevel,
+    bevel_wander: bevel * rng.below(3) / 10,
+  }
+
+  (min_area, cap_height) = (1_000_000 * (6 + rng.below(20)), 500 * rng.below(5))
+  process = Process {
+    min_area,
+    max_area: min_area + 1_000_000 * (1 + rng.below(5)),
+    layer: 3_000,
+    min_layer: 1_000 + 500 * rng.below(4),
+    max_layer: 3_000 + 500 * rng.below(6),
+    cap_height,
+    max_reinforcement: cap_height + 500 * rng.below(5),
+  }
+
+  (seam.generate(joint, rng.next()), process)
+}
+
+test "a seam is only refused if the slow model can't fill it either" (seed: u64) {
+  var rng = random.new(seed)
+  for _ in 0..20 {
+    (generated, process) = tight_recipe(edit rng)
+    _ = Plan.new(generated, process) catch _ { expect not model.finds_plan(generated, process) }
   }
 }
