@@ -26,7 +26,9 @@
   doesn't depend on the seam's length or the spacing, though the plan does.
 - The number of layers is the same all along a seam. It's the one that's nearest to the preferred
   thickness, among those for which a plan is found.
-- Heights are whole micrometers, so `--min-area` and `--max-area` in practice have to differ.
+- Heights are whole micrometers, so a plan can be missed where the range of areas is narrower than
+  a slice of a bead that's one micrometer high. `--min-area` and `--max-area` in practice have to
+  differ.
 - The cap aims for the cap height, and is only higher where its area or its thickness needs that.
 - Sizes across the joint are at most 1000 mm, bevels at most 80° and beads at most 100,000 mm², so
   that the arithmetic is exact. There's no limit on the number of stations or beads, but a layer of

@@ -33,10 +33,11 @@ Layers are laid from the root up, and each aims to be level. Where the groove wa
 grow or shrink within their range. Past that, the layer either sinks or rises a little, or gains or
 loses a bead, whichever costs less over the whole seam.
 
-The search doesn't go back to move a lower layer, so it can miss a plan. Of the random recipes in
-[src/census.tests](src/census.tests) that are known to have one, it misses 1 of 434 V grooves, and
-13 of 452 narrow or square ones. A wider range of areas helps. A 100 m seam with a station every
-millimeter takes a few seconds.
+That can leave an upper layer with no room for a whole number of beads. If it does so with every
+number of layers, a second search works back from the cap, to find the heights at each station from
+which the weld can be finished, and keeps every layer to those. Such a plan tends to have more
+steps, and a wider range of areas helps. A 100 m seam with a station every millimeter takes a few
+seconds.
 
 ## What's proved, and what isn't
 Proved, for every plan that's made, at every station:

@@ -100,7 +100,7 @@ test "the default recipe" {
 
 test "thin plates" {
   expect census(seed => Family.thin.recipe(seed))
-    == Census { planned: 220, missed: [193], layers: 610, breakpoints: 118, steps: 68 }
+    == Census { planned: 221, missed: [], layers: 613, breakpoints: 119, steps: 69 }
 }
 
 test "thick plates" {
@@ -109,21 +109,11 @@ test "thick plates" {
 }
 
 test "narrow grooves" {
-  expect census(seed => Family.narrow.recipe(seed)) == Census {
-    planned: 238,
-    missed: [16, 165, 185, 197, 226, 235, 236],
-    layers: 1_869,
-    breakpoints: 1_114,
-    steps: 546,
-  }
+  expect census(seed => Family.narrow.recipe(seed))
+    == Census { planned: 246, missed: [], layers: 1_925, breakpoints: 1_225, steps: 657 }
 }
 
 test "square grooves" {
-  expect census(seed => Family.square.recipe(seed)) == Census {
-    planned: 201,
-    missed: [43, 149, 163, 191, 206, 226],
-    layers: 592,
-    breakpoints: 470,
-    steps: 289,
-  }
+  expect census(seed => Family.square.recipe(seed))
+    == Census { planned: 207, missed: [], layers: 611, breakpoints: 486, steps: 305 }
 }

@@ -4,6 +4,7 @@
 // cost, and this finds the cheapest sequence of counts for the whole seam (Viterbi's algorithm).
 // Rounding at each station would make the count flicker wherever the groove is near a threshold.
 import ./beads { Count, Fill }
+import ./fit { Window }
 import ./groove { Height }
 import ./layer { Site }
 import ./process { Process }
@@ -23,12 +24,20 @@ const off_middle_weight = 0.001
 // None of the counts that were tried fits at this station.
 pub data Stuck { station: Size }
 
+fn ideal_count(site: Site, window: Window, process: Process) -> Int {
+  site.groove.area_between(site.bottom, window.aim) / process.middle_area()
+}
+
 // Returns the fewest and the most beads that are worth trying. Every station's ideal count is
-// between them.
+// between them, and so is the ideal count on each of its footholds.
 fn counts_to_try(sites: [Site], process: Process) -> (Count, Count) {
-  ideal = sites.map(site => {
-    site.groove.area_between(site.bottom, site.window.aim) / process.middle_area()
-  })
+  var ideal = List<Int>()
+  for site in sites {
+    ideal.push(ideal_count(site, site.window, process))
+    for band in site.footholds else [] {
+      if site.window.cut_to(band) is some(part) { ideal.push(ideal_count(site, part, process)) }
+    }
+  }
 
   (some(fewest), some(most)) = (ideal.min(), ideal.max()) else panic("a seam has stations")
   (max(fewest, 1), most + 1)

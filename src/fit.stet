@@ -4,6 +4,17 @@ import ./groove { Area, Groove, Height, area_never_shrinks }
 // The heights that a layer's top may have at one station, and the one that it should be nearest.
 pub data Window { low: Height, aim: Height, high: Height } where low <= aim <= high
 
+// A range of heights, which includes both its ends.
+pub data Band { low: Height, high: Height } where low <= high
+
+// Returns the heights that are in the band too, or none if there aren't any.
+pub fn Window.cut_to(self, band: Band) -> Window? {
+  (low, high) = (max(@low, band.low), min(@high, band.high))
+  if low > high { return none }
+
+  Window { low, aim: @aim.clamp(low, high), high }
+}
+
 // A range of areas, which includes both its ends. It's empty if `least` is above `most`.
 pub data AreaRange { least: Int, most: Int }
 

@@ -1,11 +1,17 @@
 // One layer of the weld, along the whole seam.
 import ./beads { Count, Fill }
-import ./fit { AreaRange, Window, nearest_top }
+import ./fit { AreaRange, Band, Window, nearest_top }
 import ./groove { Groove, Height }
 import ./process { Process }
 
 // The room for a new layer at one station: what it lies on, and where its top may be.
-pub data Site { groove: Groove, bottom: Height, window: Window, layers_above: Size }
+pub data Site {
+  groove: Groove,
+  bottom: Height,
+  window: Window,
+  layers_above: Size,
+  footholds: List<Band>? = none,  // If they're known, the top has to be on one.
+}
 
 // Returns the layer's top if it has `count` beads here, or none if they can't be in range.
 pub fn Site.top_for(self, process: Process, count: Count) -> Height? {
@@ -16,6 +22,8 @@ pub fn Site.top_for(self, process: Process, count: Count) -> Height? {
 // without a step in its surface.
 pub fn Site.flush_top(self, process: Process, before: Count, after: Count) -> Height? {
   allowed = process.layer_areas(before, after)
+  if @footholds is some(bands) { return @top_on(bands, allowed) }
+
   top = try nearest_top(@groove, @bottom, @window, allowed)
   if @layers_above == 0 { return top }
 
@@ -31,6 +39,13 @@ pub fn Site.flush_top(self, process: Process, before: Count, after: Count) -> He
     (some(one), some(other)) => if (one - top).abs() <= (other - top).abs() { one } else { other }
     (one, other) => one else other
   }
+}
+
+// Returns the top nearest to the aim that gives the layer an allowed area, and is in one of
+// `bands`.
+fn Site.top_on(self, bands: [Band], allowed: AreaRange) -> Height? {
+  tops = bands.filter_map(band => nearest_top(@groove, @bottom, try @window.cut_to(band), allowed))
+  tops.min_by(top => (top - @window.aim).abs())
 }
 
 // Returns a top that gives the layer an allowed area, and leaves room for just `beads` above it.

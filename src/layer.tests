@@ -36,6 +36,16 @@ test "a layer leaves a whole number of beads for those above it" {
   expect Site { groove, bottom: 0, window, layers_above: 2 }.top_for(process, 1) is none
 }
 
+test "a layer ends on the nearest foothold that suits its beads" {
+  // One bead fits from 1.6 to 2.2 mm up, and the aim is 2 mm.
+  site = square_sites([10], 500)[0]
+  (below, above) = (Band { low: 0, high: 1_700 }, Band { low: 2_100, high: 9_000 })
+  too_high = Band { low: 2_201, high: 9_000 }
+  expect Site { ..site, footholds: [below, above] }.top_for(samples.arc_process, 1) == 2_100
+  expect Site { ..site, footholds: [below, too_high] }.top_for(samples.arc_process, 1) == 1_700
+  expect Site { ..site, footholds: [too_high] }.top_for(samples.arc_process, 1) is none
+}
+
 fn layer_with(counts: [Count]) -> Layer {
   Layer { fills: counts.map(count => Fill { bottom: 0, top: 1, count }) }
 }

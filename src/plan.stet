@@ -1,6 +1,7 @@
 // Stacks layers from the root to the cap.
 import ./beads { Fill }
 import ./counts
+import ./footholds { Footholds }
 import ./groove { Groove, Height }
 import ./layer { Breakpoint, Layer, Site, is_in_range }
 import ./levels
@@ -47,14 +48,27 @@ pub type NoPlan =
 pub fn Plan.new(take seam: Seam, process: Process) -> Plan uses nothing {
   claim if succeeds { result.seam == old seam and result.process == process }
 
+  // The quick search suits most seams. It comes first, so that their seeds keep their plans.
+  layer_counts = levels.layer_counts(seam.joint.thickness, process)
   var first_failure: NoPlan? = none
-  for layer_count in levels.layer_counts(seam.joint.thickness, process) {
-    layers = stack(seam, layer_count, process) catch failure {
+  for layer_count in layer_counts {
+    layers = stack(seam, layer_count, process, footholds: none) catch failure {
       if first_failure is none { first_failure = failure }
       continue
     }
 
     return Plan { seam, process, layers }
+  }
+
+  // It can lay a layer that leaves those above it stuck, which keeping to the footholds rules out.
+  // They're bands of heights, so they say nothing if a bead has to have one exact area.
+  if process.min_area < process.max_area {
+    footholds = seam.stations.map(station => Footholds.new(station.groove, process))
+    for layer_count in layer_counts {
+      if not footholds.all(each => each.allow(layer_count)) { continue }
+      layers = stack(seam, layer_count, process, footholds) catch _ { continue }
+      return Plan { seam, process, layers }
+    }
   }
 
   fail first_failure else NoPlan.layers_miss_cap
@@ -77,7 +91,8 @@ pub fn Plan.is_step(self, layer: Layer, point: Breakpoint) -> Bool {
   not @process.layer_areas(point.before, point.after).has(area)
 }
 
-fn stack(seam: Seam, layer_count: Int, process: Process) -> List<Layer> {
+// If it's given each station's footholds, it ends every layer on one.
+fn stack(seam: Seam, layer_count: Int, process: Process, footholds: [Footholds]?) -> List<Layer> {
   require layer_count >= 1
   claim if succeeds {
     result.size == layer_count
@@ -102,7 +117,7 @@ fn stack(seam: Seam, layer_count: Int, process: Process) -> List<Layer> {
       every bottom in bottoms { bottom >= seam.joint.thickness + process.cap_height }
     }
 
-    sites = sites_on(seam.stations, bottoms, layer_count - index - 1, process)
+    sites = sites_on(seam.stations, bottoms, layer_count - index - 1, process, footholds)
     chosen = counts.choose(sites, process, seam.joint.spacing) catch stuck {
       fail NoPlan.stuck(index, seam.stations[stuck.station].position)
     }
@@ -121,6 +136,7 @@ fn sites_on(
   bottoms: [Height],
   layers_above: Size,
   process: Process,
+  footholds: [Footholds]?,
 ) -> List<Site> {
   require bottoms.size == stations.size
   claim result.size == stations.size
@@ -140,7 +156,8 @@ fn sites_on(
     (groove, bottom) = (stations[index].groove, bottoms[index])
     window = levels.window(groove.thickness, bottom, level, layers_above, process)
       else panic("each layer leaves room for those above it")
-    Site { groove, bottom, window, layers_above }
+    bands = footholds.map(known => known[index].within(window, layers_above))
+    Site { groove, bottom, window, layers_above, footholds: bands }
   })
 }
 

@@ -1,0 +1,82 @@
+// Works back from the cap, at one station, to find the heights from which the weld can be finished.
+// A layer that ends on one of those never leaves the layers above it stuck.
+import ./fit { AreaRange, Band, Window }
+import ./groove { Groove, Height }
+import ./process { Process }
+
+// `bands[n]` has the heights from which just n more layers can end in the cap, from the lowest up.
+//
+// A band is found by its ends. So where one micrometer of height can step over the whole range of
+// areas, it may include heights that don't work.
+pub type Footholds { bands: List<List<Band>> }
+
+pub fn Footholds.new(groove: Groove, process: Process) -> Footholds {
+  var bands = List<List<Band>>()
+  var tops: List<Band> = [
+    Band {
+      low: groove.thickness + process.cap_height,
+      high: groove.thickness + process.max_reinforcement,
+    },
+  ]
+
+  while not tops.is_empty() {
+    bands.push(tops)
+    tops = merged(tops.flat_map(band => bottoms_under(band, groove, process)))
+  }
+
+  Footholds { bands }
+}
+
+// Returns whether just this many layers can fill the groove, from its root.
+pub fn Footholds.allow(self, layers: Int) -> Bool {
+  @bands.get(layers) is some(bottoms) and bottoms[0].low == 0
+}
+
+// Returns the bands that reach into a window, from which just this many layers can end in the cap.
+pub fn Footholds.within(self, window: Window, layers: Size) -> List<Band> {
+  @bands[layers].filter(band => band.low <= window.high and band.high >= window.low)
+}
+
+// Returns the heights from which one layer of whole beads can end in `tops`.
+fn bottoms_under(tops: Band, groove: Groove, process: Process) -> List<Band> {
+  (lowest, highest) = (max(tops.low - process.max_layer, 0), tops.high - process.min_layer)
+  if lowest > highest { return [] }
+
+  possible = AreaRange {
+    least: groove.area_between(highest, tops.low),
+    most: groove.area_between(lowest, tops.high),
+  }
+
+  // A groove never narrows toward its top. So a layer of a given thickness is larger if it starts
+  // higher up, and one with a given top is smaller. Each test below thus changes its answer once.
+  process.whole_bead_areas(possible).filter_map(allowed => {
+    low = lowest + (highest + 1 - lowest).partition_point(rise => {
+      bottom = lowest + rise
+      thickest = bottom + process.max_layer
+      groove.area_between(bottom, tops.low) > allowed.most
+        or (thickest < tops.high and groove.area_between(bottom, thickest) < allowed.least)
+    })
+
+    past_high = low + (highest + 1 - low).partition_point(rise => {
+      bottom = low + rise
+      groove.area_between(bottom, tops.high) >= allowed.least
+        and groove.area_between(bottom, bottom + process.min_layer) <= allowed.most
+    })
+
+    if low < past_high { Band { low, high: past_high - 1 } } else { none }
+  })
+}
+
+// Returns the same heights in order, with the bands that touch or overlap joined.
+fn merged(bands: [Band]) -> List<Band> {
+  var joined = List<Band>()
+  for band in bands.sorted_by(band => band.low) {
+    if edit joined.last() is some(below) and band.low <= below.high + 1 {
+      below.high = max(below.high, band.high)
+    } else {
+      joined.push(band)
+    }
+  }
+
+  joined
+}
