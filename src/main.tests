@@ -304,6 +304,27 @@ test "a groove that can't be filled gets a reason and no table" with scenarios {
   })
 }
 
+test "a refusal names the place that can't be filled" with scenarios {
+  // Three single beads fill this groove at every station but those at 150 and 200 mm.
+  recipe = Recipe {
+    seed: 6,
+    length: 400.0,
+    spacing: 50.0,
+    thickness: 17.0,
+    gap_wander: 0.5,
+    bevel: 0.0,
+    bevel_wander: 0.0,
+    min_area: 20.0,
+    max_area: 23.0,
+    min_layer: 2.0,
+    max_reinforcement: 3.5,
+  }
+
+  with_tool(() => {
+    expect run_audited(recipe).stderr.contains(" at 150 mm along the seam")
+  })
+}
+
 table BadRecipe | arguments: Str   | message: Str {
   no_spacing    | "--spacing 0"    | "--spacing: must be above 0"
   negative_gap  | "--gap -1"       | "--gap: must be from 0 to 1000"
