@@ -8,7 +8,7 @@ import ./seam { Seam }
 const step = 100
 
 // Returns the numbers of layers that can fill this groove, as a bit for each.
-fn possible_layer_counts(groove: Groove, process: Process) -> u64 {
+pub fn possible_layer_counts(groove: Groove, process: Process) -> u64 {
   highest = (groove.thickness + process.max_reinforcement) / step
   areas = List.filled_by(highest + 1, level => groove.area_below(level * step))
 

@@ -103,3 +103,29 @@ test "a seam is only refused if the slow model can't fill it either" (seed: u64)
     _ = Plan.new(generated, process) catch _ { expect not model.finds_plan(generated, process) }
   }
 }
+
+// Returns the numbers of layers that the slow model can use at every station from `first` to
+// `last`.
+fn layer_counts_between(seam: Seam, process: Process, first: Int, last: Int) -> u64 {
+  var shared = u64.max_value()
+  for station in seam.stations.filter(station => first <= station.position <= last) {
+    shared &= model.possible_layer_counts(station.groove, process)
+  }
+
+  shared
+}
+
+test "what a refusal says of the seam is true" (seed: u64) {
+  var rng = random.new(seed)
+  for _ in 0..20 {
+    (generated, process) = tight_recipe(edit rng)
+    _ = Plan.new(generated, process) catch failure {
+      match failure {
+        :layers_miss_cap =>
+          expect levels.layer_counts(generated.joint.thickness, process).is_empty()
+        :stuck(_, position) =>
+          expect layer_counts_between(generated, process, position, position) == 0
+      }
+    }
+  }
+}
