@@ -29,6 +29,8 @@
 - Heights are whole micrometers, so a plan can be missed where the range of areas is narrower than
   a slice of a bead that's one micrometer high. `--min-area` and `--max-area` in practice have to
   differ.
+- A refusal names the first station that can't be filled, or that needs a number of layers which
+  doesn't suit those before it.
 - The cap aims for the cap height, and is only higher where its area or its thickness needs that.
 - Sizes across the joint are at most 1000 mm, bevels at most 80° and beads at most 100,000 mm², so
   that the arithmetic is exact. There's no limit on the number of stations or beads, but a layer of

@@ -292,7 +292,7 @@ test "a groove that can't be filled gets a reason and no table" with scenarios {
   with_tool(() => {
     expect run_command("{square} --min-area 60 --max-area 70 --csv beads.csv") == CommandResult {
       exit_code: 1,
-      stderr: "groovefill: found no plan: no whole number of beads fills layer 1 at 0 mm along "
+      stderr: "groovefill: found no plan: no layers of whole beads fill the groove at 0 mm along "
         + "the seam. Try a wider range of areas, smaller beads or a wider range of layer thickness\n",
     }
 
@@ -322,6 +322,39 @@ test "a refusal names the place that can't be filled" with scenarios {
 
   with_tool(() => {
     expect run_audited(recipe).stderr.contains(" at 150 mm along the seam")
+  })
+}
+
+test "a refusal says if the stations need different numbers of layers" with scenarios {
+  // Each station can be filled, but the first only with three layers, and the last only with four.
+  recipe = Recipe {
+    seed: 9,
+    length: 400.0,
+    spacing: 50.0,
+    thickness: 11.0,
+    gap_wander: 0.5,
+    bevel: 0.0,
+    bevel_wander: 0.0,
+    min_area: 14.0,
+    max_area: 17.0,
+    min_layer: 2.0,
+    max_layer: 4.0,
+    cap_height: 1.0,
+    max_reinforcement: 2.5,
+  }
+
+  with_tool(() => {
+    expect run_audited(recipe).stderr
+      .contains("no one number of layers fills the groove all the way from 0 to 400 mm")
+  })
+}
+
+test "a refusal says if the range of areas is too narrow to search" with scenarios {
+  with_tool(() => {
+    // A slice of one of these beads that's a micrometer high is 0.015 mm² or more.
+    ran = run_command("--min-area 100 --max-area {each("100", "100.01")} --gap 60")
+    expect ran.exit_code == 1 and ran.stdout == ""
+    expect ran.stderr.contains("--min-area and --max-area are too close together")
   })
 }
 

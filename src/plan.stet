@@ -42,36 +42,50 @@ pub spec fn lies_on(upper: Layer, lower: Layer) -> Bool {
 
 pub type NoPlan =
   | layers_miss_cap  // No number of layers of an allowed thickness ends in the cap.
-  | stuck(layer: Size, position: Int)  // This is where the first try ended.
+  | unfillable(position: Int)  // No number of layers fills the groove here.
+  | layer_counts_differ(position: Int)  // Some do, but none that also fills all of it before here.
+  | areas_too_close  // Heights in whole micrometers step over the range, so there's no telling.
 
 // Returns a plan with as near to the preferred layer thickness as it can find.
 pub fn Plan.new(take seam: Seam, process: Process) -> Plan uses nothing {
   claim if succeeds { result.seam == old seam and result.process == process }
 
-  // The quick search suits most seams. It comes first, so that their seeds keep their plans.
   layer_counts = levels.layer_counts(seam.joint.thickness, process)
-  var first_failure: NoPlan? = none
-  for layer_count in layer_counts {
-    layers = stack(seam, layer_count, process, footholds: none) catch failure {
-      if first_failure is none { first_failure = failure }
-      continue
-    }
+  if layer_counts.is_empty() { fail NoPlan.layers_miss_cap }
 
+  // The quick search suits most seams. It comes first, so that their seeds keep their plans.
+  for layer_count in layer_counts {
+    layers = stack(seam, layer_count, process, footholds: none) catch _ { continue }
     return Plan { seam, process, layers }
   }
 
   // It can lay a layer that leaves those above it stuck, which keeping to the footholds rules out.
   // They're bands of heights, so they say nothing if a bead has to have one exact area.
-  if process.min_area < process.max_area {
-    footholds = seam.stations.map(station => Footholds.new(station.groove, process))
-    for layer_count in layer_counts {
-      if not footholds.all(each => each.allow(layer_count)) { continue }
-      layers = stack(seam, layer_count, process, footholds) catch _ { continue }
-      return Plan { seam, process, layers }
-    }
+  if process.min_area == process.max_area { fail NoPlan.areas_too_close }
+
+  (footholds, allowed_counts) = survey(seam, layer_counts, process)
+  for layer_count in allowed_counts {
+    layers = stack(seam, layer_count, process, footholds) catch _ { continue }
+    return Plan { seam, process, layers }
   }
 
-  fail first_failure else NoPlan.layers_miss_cap
+  fail NoPlan.areas_too_close
+}
+
+// Returns each station's footholds, and those of `layer_counts` that every station allows. It fails
+// at the first station that leaves none.
+fn survey(seam: Seam, layer_counts: [Int], process: Process) -> (List<Footholds>, List<Int>) {
+  var footholds = List<Footholds>(), allowed = copy layer_counts
+  for station in seam.stations {
+    here = Footholds.new(station.groove, process)
+    if not layer_counts.any(count => here.allow(count)) { fail NoPlan.unfillable(station.position) }
+
+    allowed.retain(count => here.allow(count))
+    if allowed.is_empty() { fail NoPlan.layer_counts_differ(station.position) }
+    footholds.push(here)
+  }
+
+  (footholds, allowed)
 }
 
 // Returns the layers at one station, from the root up.
@@ -118,10 +132,7 @@ fn stack(seam: Seam, layer_count: Int, process: Process, footholds: [Footholds]?
     }
 
     sites = sites_on(seam.stations, bottoms, layer_count - index - 1, process, footholds)
-    chosen = counts.choose(sites, process, seam.joint.spacing) catch stuck {
-      fail NoPlan.stuck(index, seam.stations[stuck.station].position)
-    }
-
+    chosen = counts.choose(sites, process, seam.joint.spacing)
     layer = Layer.lay(sites, chosen, process) else panic("the counts were chosen to fit")
     bottoms = layer.fills.map(fill => fill.top)
     layers.push(layer)

@@ -40,7 +40,7 @@ test "a thin plate goes from one cap bead to two, though no height suits both" {
 }
 
 test "a groove that can't be filled is refused" {
-  expect plan_for(Joint { ..square, gap: 0 }, arc_process) fails :stuck(0, 0)
+  expect plan_for(Joint { ..square, gap: 0 }, arc_process) fails :unfillable(0)
   expect plan_for(square, Process {
     ..arc_process,
     layer: 5_000,
@@ -123,8 +123,11 @@ test "what a refusal says of the seam is true" (seed: u64) {
       match failure {
         :layers_miss_cap =>
           expect levels.layer_counts(generated.joint.thickness, process).is_empty()
-        :stuck(_, position) =>
+        :unfillable(position) =>
           expect layer_counts_between(generated, process, position, position) == 0
+        :layer_counts_differ(position) =>
+          expect position > 0 and layer_counts_between(generated, process, 0, position) == 0
+        :areas_too_close => panic("these ranges are at least 1 mm² wide")
       }
     }
   }

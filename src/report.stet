@@ -92,12 +92,18 @@ pub fn text(plan: Plan) -> Text {
 
 // Says why there's no plan, and what to change.
 pub fn explain(failure: NoPlan) -> Text {
+  widen = "Try a wider range of areas, smaller beads or a wider range of layer thickness"
   match failure {
     :layers_miss_cap =>
       "no whole number of layers ends between --cap-height and --max-reinforcement. "
         + "Widen the range from --min-layer to --max-layer"
-    :stuck(layer, position) =>
-      "no whole number of beads fills layer {layer + 1} at {short_mm(position)} mm along the seam. "
-        + "Try a wider range of areas, smaller beads or a wider range of layer thickness"
+    :unfillable(position) =>
+      "no layers of whole beads fill the groove at {short_mm(position)} mm along the seam. {widen}"
+    :layer_counts_differ(position) =>
+      "no one number of layers fills the groove all the way from 0 to {short_mm(position)} mm "
+        + "along the seam. {widen}"
+    :areas_too_close =>
+      "--min-area and --max-area are too close together for heights in whole micrometers. "
+        + "Try a wider range of areas"
   }
 }
