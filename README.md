@@ -59,13 +59,15 @@ Proved, for every plan that's made, at every station:
   its bevel's tangent is only tested, for all 8,001 bevels.
 
 Proved of the search, though not that it finds a plan whenever there is one:
-- Its list of numbers of layers has all that could end in the cap, nearest the preferred thickness
-  first.
+- Its list of numbers of layers has all that could end in the cap. First comes the number that would
+  end nearest the cap height if each layer had the preferred thickness.
 - Given a range of areas for a layer, it finds the allowed height that's nearest its aim, if any.
+  Moving from there to leave room for the layers above is only tested.
 - The counts that it chooses fit at every station.
 
 Proved of the command: if it finds no plan, it exits with 1, saves nothing, and prints nothing on
-standard output. Making the seam and the plan can't read the clock, a file or the system's random
+standard output. If it's given two files, it saves neither until the system has said that they
+aren't the same existing file. Making the seam and the plan can't read the clock, a file or the system's random
 numbers.
 
 The proofs stop at the plan, before it's turned into text. They're about runs that finish, and don't
@@ -75,9 +77,10 @@ Checked on every run, which stops if it fails: the gap and the bevels are within
 
 Only tested:
 - That the seam has no jumps or kinks, and that a seed gives the same one in each version.
-- That a plan is found for ordinary recipes, and has few breakpoints. The refusals, layers,
-  breakpoints and steps of 1,250 fixed recipes are counted exactly, and a slow search says which of
-  the refused ones had a plan. On short seams, a layer's counts are compared with all others.
+- That a seam is only refused if it has no plan, and that the refusal names the right place. A slow
+  search checks both on generated recipes whose range of areas is at least 1 mm² wide.
+- That a plan has few breakpoints. The refusals, layers, breakpoints and steps of 1,250 fixed
+  recipes are counted exactly. On short seams, a layer's counts are compared with all others.
 - That the options reach the recipe, and that the table, the CSV and the SVG show the plan
   faithfully. An audit works the rules out again from the recipe and the CSV alone, and then checks
   each cell of the tables, and the SVG's beads, plates, curves and breakpoints, against it. It runs

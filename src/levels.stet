@@ -10,8 +10,8 @@ pub spec fn can_end_in_cap(thickness: Length, bottom: Int, layers: Int, process:
     and bottom + layers * process.min_layer <= thickness + process.max_reinforcement
 }
 
-// Returns each number of layers that could end in the cap, starting with the one that's nearest to
-// the preferred thickness.
+// Returns each number of layers that could end in the cap, starting with the one whose layers would
+// end nearest the cap height if they all had the preferred thickness.
 pub fn layer_counts(thickness: Length, process: Process) -> List<Int> {
   claim every count in result { can_end_in_cap(thickness, 0, count, process) and count >= 1 }
   claim every count: Int {

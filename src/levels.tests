@@ -1,8 +1,11 @@
 import ./samples { arc_process }
 
-test "the number of layers that's nearest the preferred thickness is tried first" {
+test "the number of preferred layers that ends nearest the cap height is tried first" {
   // The cap is 11.5 to 13 mm high, and layers are 1.5 to 6.5 mm thick.
   expect layer_counts(10_000, arc_process) == [4, 3, 5, 2, 6, 7, 8]
+
+  // One layer of 3 mm ends nearer to 4.4 mm than two do, though 2.2 mm is nearer to 3 than 4.4 is.
+  expect layer_counts(2_900, arc_process) == [1, 2, 3]
 
   thick_layers = Process { ..arc_process, min_layer: 6_000, layer: 6_000 }
   expect layer_counts(7_000, thick_layers).is_empty()

@@ -46,7 +46,7 @@ pub type NoPlan =
   | layer_counts_differ(position: Int)  // Some do, but none that also fills all of it before here.
   | areas_too_close  // Heights in whole micrometers step over the range, so there's no telling.
 
-// Returns a plan with as near to the preferred layer thickness as it can find.
+// Returns a plan with the first number of layers for which it finds one.
 pub fn Plan.new(take seam: Seam, process: Process) -> Plan uses nothing {
   claim if succeeds { result.seam == old seam and result.process == process }
 
