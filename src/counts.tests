@@ -1,3 +1,4 @@
+import ./fit { Band }
 import ./layer { Layer }
 import ./samples { arc_process, square_sites }
 
@@ -35,6 +36,12 @@ test "a step is made only where no flush change would do" {
 test "a failure names the first station that no count fits" {
   expect counts_for([9, 10, 13, 10], 0) fails Stuck { station: 2 }
   expect counts_for([2, 10], 500) fails Stuck { station: 0 }
+}
+
+test "a count is found if only a foothold far from the aim suits it" {
+  // Two beads would be level, but the top has to be where only one fits.
+  site = Site { ..square_sites([20], 1_500)[0], footholds: [Band { low: 800, high: 1_100 }] }
+  expect choose([site], arc_process, 10_000) == [1]
 }
 
 type Width = Int where 6 <= it <= 40

@@ -21,6 +21,11 @@ test "a square groove's footholds match those worked out by hand" {
   expect footholds.allow(4) and not footholds.allow(3) and not footholds.allow(5)
 }
 
+test "bands are joined just if no height lies between them" {
+  bands = [(12, 20), (0, 9), (1, 2), (10, 10)].map(((low, high)) => Band { low, high })
+  expect merged(bands) == [Band { low: 0, high: 10 }, Band { low: 12, high: 20 }]
+}
+
 fn Footholds.has(self, layers: Int, height: Int) -> Bool {
   @bands.get(layers) is some(bands) and bands.any(band => band.low <= height <= band.high)
 }
