@@ -9,7 +9,7 @@
   its breakpoint up to the next one. A breakpoint is *flush* if the old count would also be in range
   at its station. Otherwise it's a *step*: the layer's surface jumps there, as it must when one
   bead of at most 22 mm² becomes two of at least 16. The planner avoids steps, but allows them.
-  Just before a step, the old count may be out of range.
+  Between a step and the station before it, the old count may be out of range.
 - **How closely should layers follow `--layer`?** It only picks their number, by rounding the weld's
   height over it. So a 4.4 mm weld gets one layer, though two of 2.2 mm are nearer to 3. The heights
   then aim for mid-sized beads, so with `--max-area 1000` the layers are 6.5, 6.5, 6 and then 1.5 mm
@@ -17,8 +17,8 @@
 - **May the number of layers change along a seam?** It doesn't, so a seam whose stations need
   different numbers is refused. The alternative is a layer that starts or stops at a breakpoint.
 - **Is a closed root face part of the first layer?** It is, since layers start at the underside. So
-  with `--gap 0`, a root face of `--max-layer` or more is always refused. The alternative is to start
-  where the groove opens.
+  with `--gap 0`, a root face of `--max-layer` or more is always refused. The alternative is to
+  start where the groove opens.
 
 ## Rules that must always hold
 1. The number of beads in a layer changes only at a breakpoint that the plan lists, and it does

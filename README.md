@@ -67,8 +67,8 @@ Proved of the search, though not that it finds a plan whenever there is one:
 
 Proved of the command: if it finds no plan, it exits with 1, saves nothing, and prints nothing on
 standard output. If it's given two files, it saves neither until the system has said that they
-aren't the same existing file. Making the seam and the plan can't read the clock, a file or the system's random
-numbers.
+aren't the same existing file. Making the seam and the plan can't read the clock, a file or the
+system's random numbers.
 
 The proofs stop at the plan, before it's turned into text. They're about runs that finish, and don't
 rule out a crash or running out of memory.
@@ -78,7 +78,7 @@ Checked on every run, which stops if it fails: the gap and the bevels are within
 Only tested:
 - That the seam has no jumps or kinks, and that a seed gives the same one in each version.
 - That a seam is only refused if it has no plan, and that the refusal names the right place. A slow
-  search checks both on generated recipes whose range of areas is at least 1 mm² wide.
+  search of every 0.1 mm checks both, on generated recipes whose areas range over 1 mm² or more.
 - That a plan has few breakpoints. The refusals, layers, breakpoints and steps of 1,250 fixed
   recipes are counted exactly. On short seams, a layer's counts are compared with all others.
 - That the options reach the recipe, and that the table, the CSV and the SVG show the plan
