@@ -66,7 +66,7 @@ fn Bead.layer_area(self, recipe: Recipe) -> F64 {
 // Lengths are given to 0.001 mm, and a wall's offset is rounded twice.
 fn is_near(printed: F64, exact: F64) -> Bool { (printed - exact).abs() <= 0.0015 + float_error }
 
-fn check_layer(beads: [Bead], recipe: Recipe) {
+fn check_layer(beads: [Bead], layers: Int, recipe: Recipe) {
   (first, last) = (beads[0], beads[beads.size - 1])
   expect is_near(first.bottom_left_mm, first.left_wall(first.bottom_mm, recipe))
   expect is_near(first.top_left_mm, first.left_wall(first.top_mm, recipe))
@@ -76,11 +76,12 @@ fn check_layer(beads: [Bead], recipe: Recipe) {
 
   count = F64(beads.size)
   area = first.layer_area(recipe) / count
-  expect is_between(area, recipe.min_area, recipe.max_area, area_unit)
+  (least, most) = recipe.areas_in(first.layer, layers)
+  expect is_between(area, least, most, area_unit)
   for index, bead in beads {
     expect bead.bead == index + 1 and bead.beads_in_layer == beads.size
     expect bead.bottom_mm == first.bottom_mm and bead.top_mm == first.top_mm
-    expect recipe.min_area <= bead.area_mm2 <= recipe.max_area
+    expect least <= bead.area_mm2 <= most
     expect (bead.area_mm2 - area).abs() <= 0.005 + 2.0 * area_unit
 
     expect is_near(
@@ -119,7 +120,7 @@ fn check_station(index: Int, layers: Section, recipe: Recipe) {
     }
 
     expect layer[0].bottom_mm == height and layer[0].top_mm > height
-    check_layer(layer, recipe)
+    check_layer(layer, layers.size, recipe)
     height = layer[0].top_mm
   }
 
@@ -140,15 +141,21 @@ pub fn lines_under(report: Str, title: Str) -> List<Text> {
   rows
 }
 
-fn check_heading(report: Str, recipe: Recipe) {
-  expect report.lines()[0]
-    == "Seam {recipe.seed}: {recipe.length} mm long in {recipe.thickness} mm plate, "
+// Returns the lines that the report and the drawing should both begin with.
+pub fn heading(recipe: Recipe) -> List<Text> {
+  var lines: List<Text> = [
+    "Seam {recipe.seed}: {recipe.length} mm long in {recipe.thickness} mm plate, "
       + "root face {recipe.root_face} mm, gap {recipe.gap} ± {recipe.gap_wander} mm, "
-      + "bevels {recipe.bevel} ± {recipe.bevel_wander}°"
-  expect report.lines()[1]
-    == "Beads {recipe.min_area} to {recipe.max_area} mm², "
+      + "bevels {recipe.bevel} ± {recipe.bevel_wander}°",
+    "Beads {recipe.min_area} to {recipe.max_area} mm², "
       + "layers {recipe.min_layer} to {recipe.max_layer} mm thick ({recipe.layer} preferred), "
-      + "cap {recipe.cap_height} to {recipe.max_reinforcement} mm high"
+      + "cap {recipe.cap_height} to {recipe.max_reinforcement} mm high",
+  ]
+  if recipe.cap_areas is some((least, most)) {
+    lines.push("Cap beads {least} to {most} mm², overlap 0 mm")
+  }
+
+  lines
 }
 
 // Returns the row that the table should have for `layers`, if `before` is the station before it.
@@ -188,9 +195,10 @@ fn check_station_table(report: Str, sections: [Section], recipe: Recipe) {
 
 // A breakpoint is flush just if the old count would be in range too. The tool's areas are rounded,
 // so one that misses the range by less than their unit may have either label.
-fn check_surface(label: Str, bead: Bead, before: Int, recipe: Recipe) {
+fn check_surface(label: Str, bead: Bead, before: Int, layers: Int, recipe: Recipe) {
   area = bead.layer_area(recipe)
-  (least, most) = (F64(before) * recipe.min_area, F64(before) * recipe.max_area)
+  (min_area, max_area) = recipe.areas_in(bead.layer, layers)
+  (least, most) = (F64(before) * min_area, F64(before) * max_area)
   expect if label == "flush" {
     is_between(area, least, most, area_unit)
   } else {
@@ -212,7 +220,7 @@ fn check_breakpoints(report: Str, sections: [Section], recipe: Recipe) {
       (numbers, surface) = rows[listed].cut_last(' ')
       position = beads[0].position_mm.to_fixed(3)
       expect numbers == "L{layer + 1} {station} {position} {before} {beads.size}"
-      check_surface(surface else "", beads[0], before, recipe)
+      check_surface(surface else "", beads[0], before, sections[0].size, recipe)
     }
   }
 
@@ -241,7 +249,7 @@ pub fn check(report: Str, sections: [Section], recipe: Recipe) {
     check_station(index, layers, recipe)
   }
 
-  check_heading(report, recipe)
+  expect report.starts_with(heading(recipe).join("\n") + "\n\n")
   check_station_table(report, sections, recipe)
   check_breakpoints(report, sections, recipe)
 }

@@ -72,10 +72,10 @@ fn census(recipe_for: fn(u64) -> (Joint, Process)) -> Census {
 
     tally.planned += 1
     tally.layers += planned.layers.size
-    for layer in planned.layers {
+    for index, layer in planned.layers {
       points = layer.breakpoints()
       tally.breakpoints += points.size
-      tally.steps += points.count(point => planned.is_step(layer, point))
+      tally.steps += points.count(point => planned.is_step(index, point))
     }
   }
 

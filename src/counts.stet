@@ -25,7 +25,7 @@ const off_middle_weight = 0.001
 pub data Stuck { station: Size }
 
 fn ideal_count(site: Site, window: Window, process: Process) -> Int {
-  site.groove.area_between(site.bottom, window.aim) / process.middle_area()
+  site.groove.area_between(site.bottom, window.aim) / process.areas(site.role).middle_area()
 }
 
 // Returns the fewest and the most beads that are worth trying. Every station's ideal count is
@@ -47,7 +47,7 @@ fn counts_to_try(sites: [Site], process: Process) -> (Count, Count) {
 fn stretch_cost(site: Site, top: Height, count: Count, process: Process, spacing: Distance) -> F64 {
   area = Fill { bottom: site.bottom, top, count }.bead_area(site.groove)
   off_level = F64((top - site.window.aim).abs()) / 1_000.0
-  off_middle = (F64(area) / F64(process.middle_area()) - 1.0).abs()
+  off_middle = (F64(area) / F64(process.areas(site.role).middle_area()) - 1.0).abs()
   (off_level + off_middle_weight * off_middle) * F64(spacing) / 1_000.0
 }
 

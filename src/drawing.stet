@@ -7,13 +7,10 @@ import ./svg { Panel, margin }
 
 pub fn draw(plan: Plan, all_sections: Bool) -> Text {
   title = "Groove fill bead layout"
-  heading = Panel {
-    shapes: [
-      svg.label("title", margin, 40.0, title),
-      svg.label("note", margin, 62.0, report.describe_joint(plan.seam)),
-      svg.label("note", margin, 79.0, report.describe_process(plan.process)),
-    ],
-    height: 95.0,
+  var heading = Panel { shapes: [svg.label("title", margin, 40.0, title)], height: 61.0 }
+  for line in report.heading(plan) {
+    heading.shapes.push(svg.label("note", margin, heading.height + 1.0, line))
+    heading.height += 17.0
   }
 
   stations: List<Size> = if all_sections {

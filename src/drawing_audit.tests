@@ -88,6 +88,7 @@ fn check_section(svg: Str, before: Section, layers: Section, recipe: Recipe) {
 
     outlines = shapes(drawn_layers[index], "bead")
     expect outlines.size == beads.size
+    expect [0, 1, 2, 3, 4].any(shade => drawn_layers[index].contains("class='bead size{shade}'"))
     for at, bead in beads { matches.add(bead.outline(recipe), outlines[at]) }
 
     if before[index].size == beads.size { continue }
@@ -154,10 +155,18 @@ fn check_plan_view(svg: Str, sections: [Section], recipe: Recipe) {
   expect scale_of(along) > 0.0
 }
 
+fn check_heading(svg: Str, recipe: Recipe) {
+  (notes, lines) =
+    (svg.lines().filter(line => line.contains("class='note'")), audit.heading(recipe))
+  expect notes.size == lines.size
+  for index, line in lines { expect notes[index].ends_with(">{line}</text>") }
+}
+
 // Checks a drawing that has every station's section, of a seam with under 2,000 stations.
 pub fn check(svg: Str, sections: [Section], recipe: Recipe) {
   (plan_view, some(section_view)) =
     svg.cut_text(">Cross-sections<") else panic("there are no sections")
+  check_heading(plan_view.cut_text("</g>").0, recipe)
   check_plan_view(plan_view, sections, recipe)
 
   drawn = groups(section_view, "Station ")

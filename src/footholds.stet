@@ -2,7 +2,7 @@
 // A layer that ends on one of those never leaves the layers above it stuck.
 import ./fit { AreaRange, Band, Window }
 import ./groove { Groove, Height }
-import ./process { Process }
+import ./process { Process, Role }
 
 // `bands[n]` has the heights from which just n more layers can end in the cap, from the lowest up.
 //
@@ -20,8 +20,9 @@ pub fn Footholds.new(groove: Groove, process: Process) -> Footholds {
   ]
 
   while not tops.is_empty() {
+    role: Role = if bands.is_empty() { :cap } else { :fill }
     bands.push(tops)
-    tops = merged(tops.flat_map(band => bottoms_under(band, groove, process)))
+    tops = merged(tops.flat_map(band => bottoms_under(band, groove, role, process)))
   }
 
   Footholds { bands }
@@ -38,7 +39,7 @@ pub fn Footholds.within(self, window: Window, layers: Size) -> List<Band> {
 }
 
 // Returns the heights from which one layer of whole beads can end in `tops`.
-fn bottoms_under(tops: Band, groove: Groove, process: Process) -> List<Band> {
+fn bottoms_under(tops: Band, groove: Groove, role: Role, process: Process) -> List<Band> {
   (lowest, highest) = (max(tops.low - process.max_layer, 0), tops.high - process.min_layer)
   if lowest > highest { return [] }
 
@@ -49,7 +50,7 @@ fn bottoms_under(tops: Band, groove: Groove, process: Process) -> List<Band> {
 
   // A groove never narrows toward its top. So a layer of a given thickness is larger if it starts
   // higher up, and one with a given top is smaller. Each test below thus changes its answer once.
-  process.whole_bead_areas(possible).filter_map(allowed => {
+  process.areas(role).whole_bead_areas(possible).filter_map(allowed => {
     low = lowest + (highest + 1 - lowest).partition_point(rise => {
       bottom = lowest + rise
       thickest = bottom + process.max_layer

@@ -2,13 +2,14 @@
 import ./beads { Count, Fill }
 import ./fit { AreaRange, Band, Window, nearest_top }
 import ./groove { Groove, Height }
-import ./process { Process }
+import ./process { BeadRange, Process, Role }
 
 // The room for a new layer at one station: what it lies on, and where its top may be.
 pub data Site {
   groove: Groove,
   bottom: Height,
   window: Window,
+  role: Role,
   layers_above: Size,
   footholds: List<Band>? = none,  // If they're known, the top has to be on one.
 }
@@ -21,7 +22,7 @@ pub fn Site.top_for(self, process: Process, count: Count) -> Height? {
 // Returns a top that suits both counts, so that the layer can change from one to the other here
 // without a step in its surface.
 pub fn Site.flush_top(self, process: Process, before: Count, after: Count) -> Height? {
-  allowed = process.layer_areas(before, after)
+  allowed = process.areas(@role).layer_areas(before, after)
   if @footholds is some(bands) { return @top_on(bands, allowed) }
 
   top = try nearest_top(@groove, @bottom, @window, allowed)
@@ -31,8 +32,9 @@ pub fn Site.flush_top(self, process: Process, before: Count, after: Count) -> He
   // isn't, and this layer has to take a little more or a little less.
   least_left = @groove.area_between(top, @groove.thickness + process.cap_height)
   most_left = @groove.area_between(top, @groove.thickness + process.max_reinforcement)
-  beads_left = most_left / process.min_area
-  if beads_left >= max(least_left.ceil_div(process.max_area), @layers_above) { return top }
+  above = process.areas_of_top(@layers_above)
+  beads_left = most_left / above.min_area
+  if beads_left >= max(least_left.ceil_div(above.max_area), @layers_above) { return top }
 
   fewer = max(beads_left, @layers_above)
   match (@top_leaving(fewer, allowed, process), @top_leaving(fewer + 1, allowed, process)) {
@@ -52,9 +54,10 @@ fn Site.top_on(self, bands: [Band], allowed: AreaRange) -> Height? {
 fn Site.top_leaving(self, beads: Int, allowed: AreaRange, process: Process) -> Height? {
   to_cap = @groove.area_between(@bottom, @groove.thickness + process.cap_height)
   to_ceiling = @groove.area_between(@bottom, @groove.thickness + process.max_reinforcement)
+  above = process.areas_of_top(@layers_above)
   nearest_top(@groove, @bottom, @window, AreaRange {
-    least: max(allowed.least, to_cap - beads * process.max_area),
-    most: min(allowed.most, to_ceiling - beads * process.min_area),
+    least: max(allowed.least, to_cap - beads * above.max_area),
+    most: min(allowed.most, to_ceiling - beads * above.min_area),
   })
 }
 
@@ -64,10 +67,10 @@ pub data Layer { fills: List<Fill> }
 // From this station on, the layer has `after` beads in place of `before`.
 pub data Breakpoint { station: Size, before: Count, after: Count }
 
-// Says that an exactly equal share of the layer's area is within the process's range.
-pub spec fn is_in_range(groove: Groove, fill: Fill, process: Process) -> Bool {
+// Says that an exactly equal share of the layer's area is within this range.
+pub spec fn is_in_range(groove: Groove, fill: Fill, areas: BeadRange) -> Bool {
   area = groove.area_between(fill.bottom, fill.top)
-  fill.count * process.min_area <= area <= fill.count * process.max_area
+  fill.count * areas.min_area <= area <= fill.count * areas.max_area
 }
 
 // Lays a layer with these counts, or returns none if they don't fit at some station.
@@ -78,7 +81,7 @@ pub fn Layer.lay(sites: [Site], counts: [Count], process: Process) -> Layer? {
       fill.count == counts[index]
         and fill.bottom == sites[index].bottom
         and sites[index].window.low <= fill.top <= sites[index].window.high
-        and is_in_range(sites[index].groove, fill, process)
+        and is_in_range(sites[index].groove, fill, process.areas(sites[index].role))
     }
   }
 
@@ -124,7 +127,7 @@ pub fn Layer.breakpoints(self) -> List<Breakpoint> {
 }
 
 // The area that's reported for a bead is in range if its exact share of the layer is.
-pub proof fn reported_area_is_in_range(groove: Groove, fill: Fill, process: Process) {
-  require is_in_range(groove, fill, process)
-  claim process.min_area <= fill.bead_area(groove) <= process.max_area
+pub proof fn reported_area_is_in_range(groove: Groove, fill: Fill, areas: BeadRange) {
+  require is_in_range(groove, fill, areas)
+  claim areas.min_area <= fill.bead_area(groove) <= areas.max_area
 }

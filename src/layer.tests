@@ -32,8 +32,10 @@ test "a layer leaves a whole number of beads for those above it" {
   window = Window { low: 1_500, aim: 3_000, high: 6_000 }
 
   // A level bead would leave 27 mm², which is too much for one bead and too little for two.
-  expect Site { groove, bottom: 0, window, layers_above: 1 }.top_for(process, 1) == 3_167
-  expect Site { groove, bottom: 0, window, layers_above: 2 }.top_for(process, 1) is none
+  expect Site { groove, bottom: 0, window, role: :fill, layers_above: 1 }.top_for(process, 1)
+    == 3_167
+  expect Site { groove, bottom: 0, window, role: :fill, layers_above: 2 }.top_for(process, 1)
+    is none
 }
 
 test "a layer ends on the nearest foothold that suits its beads" {

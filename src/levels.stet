@@ -41,7 +41,7 @@ pub fn level(average: Groove, bottom: Height, layers_above: Size, process: Proce
   if layers_above == 0 or bottom >= cap { return cap }
 
   even = bottom + (cap - bottom) / (layers_above + 1)
-  middle = process.middle_area()
+  middle = process.areas(:fill).middle_area()
   count = max((average.area_between(bottom, even) + middle / 2) / middle, 1)
   first_height_holding(average, bottom, cap, average.area_below(bottom) + count * middle)
 }

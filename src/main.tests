@@ -160,6 +160,19 @@ test "the largest joint that's allowed keeps the rules" with scenarios {
   with_tool(() => { expect run_audited(recipe).exit_code == 0 })
 }
 
+test "a cap with its own range keeps to it, and its breakpoints are judged by it" with scenarios {
+  with_tool(() => {
+    // The other layers' range would make every one of the cap's breakpoints a step.
+    report = run_audited(Recipe { cap_areas: (5.0, 6.0) }).stdout
+    points = audit.lines_under(report, "Breakpoints").filter(row => row.starts_with("L9 "))
+    expect points.size > 0 and points.all(row => row.ends_with(" flush"))
+
+    // A weld of one layer is all cap, so it doesn't matter that no other bead would fit.
+    single = Recipe { thickness: 2.0, gap: 5.0, gap_wander: 0.5, min_area: 90.0, max_area: 90.0 }
+    expect run_audited(Recipe { ..single, cap_areas: (6.0, 9.0) }).exit_code == 0
+  })
+}
+
 test "the audit meets breakpoints of both kinds" with scenarios {
   with_tool(() => {
     expect run_audited(narrow_gap).stdout.contains(" flush\n")
@@ -214,17 +227,37 @@ fn AnyRecipe.recipe(self) -> Recipe {
   }
 }
 
+// The settings that a procedure may add to a recipe, given in the same way.
+data AnyProcedure { cap_areas: (Areas, Areas)? }
+
+fn area_range(steps: (Areas, Areas)) -> (F64, F64) {
+  (F64(300 + steps.0) / 100.0, F64(300 + steps.0 + steps.1) / 100.0)
+}
+
+fn AnyProcedure.added_to(self, recipe: Recipe) -> Recipe {
+  Recipe { ..recipe, cap_areas: @cap_areas.map(steps => area_range(steps)) }
+}
+
+fn expect_plan_or_refusal(recipe: Recipe) {
+  ran = run_audited(recipe)
+  if ran.exit_code == 0 {
+    expect ran.stderr == ""
+  } else {
+    expect ran.exit_code == 1 and ran.stderr.starts_with("groovefill: found no plan: ")
+    expect ran.stdout == "" and read_file("beads.csv") is none and read_file("plan.svg") is none
+  }
+}
+
 test "any recipe gets a plan that keeps the rules, or a refusal and nothing else" (drawn: AnyRecipe)
     with scenarios {
-  with_tool(() => {
-    ran = run_audited(drawn.recipe())
-    if ran.exit_code == 0 {
-      expect ran.stderr == ""
-    } else {
-      expect ran.exit_code == 1 and ran.stderr.starts_with("groovefill: found no plan: ")
-      expect ran.stdout == "" and read_file("beads.csv") is none and read_file("plan.svg") is none
-    }
-  })
+  with_tool(() => expect_plan_or_refusal(drawn.recipe()))
+}
+
+test "any procedure gets a plan that keeps the rules, or a refusal and nothing else" (
+  drawn: AnyRecipe,
+  procedure: AnyProcedure,
+) with scenarios {
+  with_tool(() => expect_plan_or_refusal(procedure.added_to(drawn.recipe())))
 }
 
 // Returns the gap and the bevels at each station, as they're printed.
@@ -355,6 +388,10 @@ test "a refusal says if the range of areas is too narrow to search" with scenari
     ran = run_command("--min-area 100 --max-area {each("100", "100.01")} --gap 60")
     expect ran.exit_code == 1 and ran.stdout == ""
     expect ran.stderr.contains("--min-area and --max-area are too close together")
+
+    exact_cap = run_command("--cap-min-area 12 --cap-max-area 12")
+    expect exact_cap.exit_code == 1
+    expect exact_cap.stderr.contains("--cap-min-area and --cap-max-area, are too close together")
   })
 }
 
@@ -371,6 +408,24 @@ table BadRecipe | arguments: Str   | message: Str {
   thick_layer   | "--layer 7"      | "--layer isn't between --min-layer and --max-layer"
   tall_cap      | "--cap-height 4" | "--cap-height is above --max-reinforcement"
   no_drawing    | "--all-sections" | "--all-sections needs --svg"
+}
+
+const bad_procedures: List<(Text, Text)> = [
+  ("--cap-min-area 12", "--cap-min-area needs --cap-max-area"),
+  ("--cap-max-area 12", "--cap-max-area needs --cap-min-area"),
+  ("--cap-min-area 13 --cap-max-area 12", "--cap-min-area is above --cap-max-area"),
+  ("--cap-min-area 0 --cap-max-area 12", "--cap-min-area: must be above 0"),
+  ("--cap-min-area 1 --cap-max-area 100000.01", "--cap-max-area: must be above 0, and at most"),
+]
+
+test "a procedure that makes no sense is refused" with scenarios {
+  with_tool(() => {
+    for (arguments, message) in bad_procedures {
+      ran = run_command(arguments)
+      expect ran.exit_code == 2 and ran.stdout == ""
+      expect ran.stderr.contains(message)
+    }
+  })
 }
 
 test "a recipe that makes no sense is refused" with scenarios {

@@ -1,27 +1,36 @@
 // A slow search that says which grooves can be filled, for the planner to be compared with.
 import ./groove { Groove }
-import ./process { Process }
+import ./process { BeadRange, Process }
 import ./seam { Seam }
 
 // The model tries every height that's a multiple of this. So it may miss a plan, but any that it
 // finds is real.
 const step = 100
 
+// Returns the fewest beads in this range that fill an area, or none if no number does.
+fn fewest_beads(area: Int, range: BeadRange) -> Int? {
+  beads = max(area.ceil_div(range.max_area), 1)
+  if beads * range.min_area <= area { beads } else { none }
+}
+
 // Returns the numbers of layers that can fill this groove, as a bit for each.
 pub fn possible_layer_counts(groove: Groove, process: Process) -> u64 {
   highest = (groove.thickness + process.max_reinforcement) / step
   areas = List.filled_by(highest + 1, level => groove.area_below(level * step))
 
+  fill = BeadRange { min_area: process.min_area, max_area: process.max_area }
+  cap = process.cap_areas else fill
+
+  // `ways` has the numbers of layers that can reach each height, before the cap goes on.
   var ways = List.filled(highest + 1, u64(0)), to_cap = u64(0)
   ways[0] = 1
   for top in 1..=highest {
+    can_be_cap = top * step >= groove.thickness + process.cap_height
     for bottom in max(top - process.max_layer / step, 0)..=top - process.min_layer.ceil_div(step) {
       area = areas[top] - areas[bottom]
-      beads = area / process.min_area
-      if beads >= 1 and area <= beads * process.max_area { ways[top] |= ways[bottom] << 1 }
+      if fewest_beads(area, fill) is not none { ways[top] |= ways[bottom] << 1 }
+      if can_be_cap and fewest_beads(area, cap) is not none { to_cap |= ways[bottom] << 1 }
     }
-
-    if top * step >= groove.thickness + process.cap_height { to_cap |= ways[top] }
   }
 
   to_cap

@@ -1,6 +1,6 @@
 // The command line, and the recipe that it describes.
 import cli
-import ./process { Process }
+import ./process { BeadRange, Process }
 import ./seam { Joint }
 import ./units { Degrees, Millimeters, SquareMillimeters, area_step }
 
@@ -29,6 +29,8 @@ pub data Options {
   max_layer: Depth = 6.5,         // the thickest that a layer may be
   cap_height: Across = 1.5,       // how far above the plate the cap has to come
   max_reinforcement: Across = 3,  // how far above the plate it may come
+  cap_min_area: BeadArea?,        // the smallest bead in the final layer, if it has its own range
+  cap_max_area: BeadArea?,        // the largest bead in the final layer
   csv: cli.File?,                 // also save every bead at every station here
   svg: cli.File?,                 // also save a drawing here
   all_sections: Bool,             // draw every station's cross-section, not just the key ones
@@ -41,7 +43,15 @@ pub data Options {
     min_area <= max_area, "--min-area is above --max-area",
     min_layer <= layer <= max_layer, "--layer isn't between --min-layer and --max-layer",
     cap_height <= max_reinforcement, "--cap-height is above --max-reinforcement",
-    svg is not none or not all_sections, "--all-sections needs --svg"
+    svg is not none or not all_sections, "--all-sections needs --svg",
+    cap_min_area is none or cap_max_area is not none, "--cap-min-area needs --cap-max-area",
+    cap_max_area is none or cap_min_area is not none, "--cap-max-area needs --cap-min-area",
+    is_in_order(cap_min_area, cap_max_area), "--cap-min-area is above --cap-max-area"
+
+fn is_in_order(least: BeadArea?, most: BeadArea?) -> Bool {
+  (some(low), some(high)) = (least, most) else return true
+  low <= high
+}
 
 pub Options is cli.Cli {
   length as "--length MM"
@@ -60,6 +70,8 @@ pub Options is cli.Cli {
   max_layer as "--max-layer MM"
   cap_height as "--cap-height MM"
   max_reinforcement as "--max-reinforcement MM"
+  cap_min_area as "--cap-min-area MM2"
+  cap_max_area as "--cap-max-area MM2"
 }
 
 pub fn Options.joint(self) -> Joint {
@@ -85,5 +97,10 @@ pub fn Options.process(self) -> Process {
     max_layer: @max_layer.units,
     cap_height: @cap_height.units,
     max_reinforcement: @max_reinforcement.units,
+    cap_areas: bead_range(@cap_min_area, @cap_max_area),
   }
+}
+
+fn bead_range(least: BeadArea?, most: BeadArea?) -> BeadRange? {
+  BeadRange { min_area: (try least).units * area_step, max_area: (try most).units * area_step }
 }

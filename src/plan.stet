@@ -5,7 +5,7 @@ import ./footholds { Footholds }
 import ./groove { Groove, Height }
 import ./layer { Breakpoint, Layer, Site, is_in_range }
 import ./levels
-import ./process { Process }
+import ./process { Process, Role }
 import ./seam { Seam, Station }
 
 pub type Plan {
@@ -14,7 +14,9 @@ pub type Plan {
   pub readonly layers: List<Layer>,  // From the root up.
 }
   claim @layers.size >= 1
-  claim every layer in @layers { keeps_to_process(layer, @seam.stations, @process) }
+  claim every index, layer in @layers {
+    keeps_to_process(layer, @process.role(index, @layers.size), @seam.stations, @process)
+  }
 
   // The first layer starts at the root, and each of the others lies on the one below.
   claim every fill in @layers[0].fills { fill.bottom == 0 }
@@ -25,11 +27,16 @@ pub type Plan {
     fill.top >= @seam.joint.thickness + @process.cap_height
   }
 
-// Says that the layer runs the whole seam. At each station its beads are in range, it has an
-// allowed thickness, and it doesn't go past the allowed reinforcement.
-pub spec fn keeps_to_process(layer: Layer, stations: [Station], process: Process) -> Bool {
+// Says that the layer runs the whole seam. At each station its beads are in its role's range, it
+// has an allowed thickness, and it doesn't go past the allowed reinforcement.
+pub spec fn keeps_to_process(
+  layer: Layer,
+  role: Role,
+  stations: [Station],
+  process: Process,
+) -> Bool {
   layer.fills.size == stations.size and every index, fill in layer.fills {
-    is_in_range(stations[index].groove, fill, process)
+    is_in_range(stations[index].groove, fill, process.areas(role))
       and process.min_layer <= fill.top - fill.bottom <= process.max_layer
       and fill.top <= stations[index].groove.thickness + process.max_reinforcement
   }
@@ -60,8 +67,9 @@ pub fn Plan.new(take seam: Seam, process: Process) -> Plan uses nothing {
   }
 
   // It can lay a layer that leaves those above it stuck, which keeping to the footholds rules out.
-  // They're bands of heights, so they say nothing if a bead has to have one exact area.
-  if process.min_area == process.max_area { fail NoPlan.areas_too_close }
+  // They're bands of heights, so they say nothing if every bead has to have one exact area.
+  all_areas = process.all_areas()
+  if all_areas.min_area == all_areas.max_area { fail NoPlan.areas_too_close }
 
   (footholds, allowed_counts) = survey(seam, layer_counts, process)
   for layer_count in allowed_counts {
@@ -93,16 +101,18 @@ pub fn Plan.fills_at(self, station: Size) -> List<Fill> { @layers.map(each => ea
 
 // Returns whether the beads that end at this breakpoint could not have reached the new top, so that
 // the layer's surface jumps there.
-pub fn Plan.is_step(self, layer: Layer, point: Breakpoint) -> Bool {
-  spec here = layer.fills[point.station]
+pub fn Plan.is_step(self, layer: Size, point: Breakpoint) -> Bool {
+  spec here = @layers[layer].fills[point.station]
+  spec areas = @process.areas(@process.role(layer, @layers.size))
   spec groove_here = @seam.stations[point.station].groove
   claim result
-    == not (is_in_range(groove_here, Fill { ..here, count: point.before }, @process)
-      and is_in_range(groove_here, Fill { ..here, count: point.after }, @process))
+    == not (is_in_range(groove_here, Fill { ..here, count: point.before }, areas)
+      and is_in_range(groove_here, Fill { ..here, count: point.after }, areas))
 
-  (groove, fill) = (@seam.stations[point.station].groove, layer.fills[point.station])
+  (groove, fill) = (@seam.stations[point.station].groove, @layers[layer].fills[point.station])
   area = groove.area_between(fill.bottom, fill.top)
-  not @process.layer_areas(point.before, point.after).has(area)
+  role = @process.role(layer, @layers.size)
+  not @process.areas(role).layer_areas(point.before, point.after).has(area)
 }
 
 // If it's given each station's footholds, it ends every layer on one.
@@ -110,7 +120,9 @@ fn stack(seam: Seam, layer_count: Int, process: Process, footholds: [Footholds]?
   require layer_count >= 1
   claim if succeeds {
     result.size == layer_count
-      and (every layer in result { keeps_to_process(layer, seam.stations, process) })
+      and (every index, layer in result {
+        keeps_to_process(layer, process.role(index, layer_count), seam.stations, process)
+      })
       and (every fill in result[0].fills { fill.bottom == 0 })
       and (every index in 1..result.size { lies_on(result[index], result[index - 1]) })
       and every fill in result[result.size - 1].fills {
@@ -131,7 +143,8 @@ fn stack(seam: Seam, layer_count: Int, process: Process, footholds: [Footholds]?
       every bottom in bottoms { bottom >= seam.joint.thickness + process.cap_height }
     }
 
-    sites = sites_on(seam.stations, bottoms, layer_count - index - 1, process, footholds)
+    role = process.role(index, layer_count)
+    sites = sites_on(seam.stations, bottoms, role, layer_count - index - 1, process, footholds)
     chosen = counts.choose(sites, process, seam.joint.spacing)
     layer = Layer.lay(sites, chosen, process) else panic("the counts were chosen to fit")
     bottoms = layer.fills.map(fill => fill.top)
@@ -145,6 +158,7 @@ fn stack(seam: Seam, layer_count: Int, process: Process, footholds: [Footholds]?
 fn sites_on(
   stations: [Station],
   bottoms: [Height],
+  role: Role,
   layers_above: Size,
   process: Process,
   footholds: [Footholds]?,
@@ -154,6 +168,7 @@ fn sites_on(
   claim every index, site in result {
     site.groove == stations[index].groove
       and site.bottom == bottoms[index]
+      and site.role == role
       and site.bottom + process.min_layer <= site.window.low
       and site.window.high <= site.bottom + process.max_layer
       and site.window.high <= site.groove.thickness + process.max_reinforcement
@@ -168,7 +183,7 @@ fn sites_on(
     window = levels.window(groove.thickness, bottom, level, layers_above, process)
       else panic("each layer leaves room for those above it")
     bands = footholds.map(known => known[index].within(window, layers_above))
-    Site { groove, bottom, window, layers_above, footholds: bands }
+    Site { groove, bottom, window, role, layers_above, footholds: bands }
   })
 }
 

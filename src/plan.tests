@@ -1,5 +1,6 @@
 import random
 import ./model
+import ./process { BeadRange }
 import ./samples { arc_process }
 import ./seam { Joint }
 
@@ -36,7 +37,7 @@ test "a thin plate goes from one cap bead to two, though no height suits both" {
   expect plan.layers.size == 2
   cap = plan.layers[1]
   expect cap.breakpoints().any(point => point.before == 1 and point.after == 2)
-  expect cap.breakpoints().all(point => plan.is_step(cap, point))
+  expect cap.breakpoints().all(point => plan.is_step(1, point))
 }
 
 test "a groove that can't be filled is refused" {
@@ -96,10 +97,28 @@ fn tight_recipe(edit rng: random.Rng) -> (Seam, Process) {
   (seam.generate(joint, rng.next()), process)
 }
 
+fn tight_range(edit rng: random.Rng, least: Int) -> BeadRange {
+  min_area = 1_000_000 * (least + rng.below(20))
+  BeadRange { min_area, max_area: min_area + 1_000_000 * (1 + rng.below(5)) }
+}
+
+// Returns a tight recipe, which may have settings for its cap.
+fn tight_procedure(edit rng: random.Rng) -> (Seam, Process) {
+  (generated, plain) = tight_recipe(edit rng)
+  cap_areas: BeadRange? = if rng.below(2) == 0 { tight_range(edit rng, 4) } else { none }
+  (generated, Process { ..plain, cap_areas })
+}
+
+// Returns twenty recipes that only have the plain options, and twenty that may have any.
+fn tight_recipes(seed: u64) -> List<(Seam, Process)> {
+  var rng = random.new(seed), recipes = List<(Seam, Process)>()
+  for _ in 0..20 { recipes.push(tight_recipe(edit rng)) }
+  for _ in 0..20 { recipes.push(tight_procedure(edit rng)) }
+  recipes
+}
+
 test "a seam is only refused if the slow model can't fill it either" (seed: u64) {
-  var rng = random.new(seed)
-  for _ in 0..20 {
-    (generated, process) = tight_recipe(edit rng)
+  for (generated, process) in tight_recipes(seed) {
     _ = Plan.new(generated, process) catch _ { expect not model.finds_plan(generated, process) }
   }
 }
@@ -116,9 +135,7 @@ fn layer_counts_between(seam: Seam, process: Process, first: Int, last: Int) -> 
 }
 
 test "what a refusal says of the seam is true" (seed: u64) {
-  var rng = random.new(seed)
-  for _ in 0..20 {
-    (generated, process) = tight_recipe(edit rng)
+  for (generated, process) in tight_recipes(seed) {
     _ = Plan.new(generated, process) catch failure {
       match failure {
         :layers_miss_cap =>
@@ -131,4 +148,12 @@ test "what a refusal says of the seam is true" (seed: u64) {
       }
     }
   }
+}
+
+test "a cap range that's the same as the others changes nothing" (seed: u64) {
+  var rng = random.new(seed)
+  (generated, plain) = tight_recipe(edit rng)
+  same = Process { ..plain, cap_areas: plain.areas(:fill) }
+  expected = Plan.new(generated, plain).layers catch _ { [] }
+  expect (Plan.new(generated, same).layers catch _ { [] }) == expected
 }

@@ -6,6 +6,12 @@ import ./groove { Length }
 pub type BeadArea = Int where 10_000 <= it <= 100_000_000_000
 pub type LayerThickness = Length where it >= 1
 
+// The areas that one bead may have.
+pub data BeadRange { min_area: BeadArea, max_area: BeadArea } where min_area <= max_area
+
+// A layer's part in the weld, which decides the limits that it keeps to.
+pub type Role = fill | cap
+
 pub data Process {
   min_area: BeadArea,
   max_area: BeadArea,
@@ -14,19 +20,44 @@ pub data Process {
   max_layer: LayerThickness,
   cap_height: Length,  // This and the reinforcement are measured from the plate's surface.
   max_reinforcement: Length,
+  cap_areas: BeadRange? = none,  // The final layer's, if it has its own.
 } where min_area <= max_area, min_layer <= layer <= max_layer, cap_height <= max_reinforcement
 
+// Returns the role of the layer at `index`, counting up from 0, in a weld of `layer_count` layers.
+pub fn Process.role(self, index: Int, layer_count: Int) -> Role {
+  if index + 1 == layer_count { :cap } else { :fill }
+}
+
+pub fn Process.areas(self, role: Role) -> BeadRange {
+  match role {
+    :cap if @cap_areas is some(own) => own
+    else => BeadRange { min_area: @min_area, max_area: @max_area }
+  }
+}
+
+// Returns the narrowest range that suits every bead in the top `layers` layers.
+pub fn Process.areas_of_top(self, layers: Int) -> BeadRange {
+  if layers == 1 { @areas(:cap) } else { @areas(:cap).spanning(@areas(:fill)) }
+}
+
+// Returns the narrowest range that suits every bead in any weld.
+pub fn Process.all_areas(self) -> BeadRange { @areas(:cap).spanning(@areas(:fill)) }
+
+fn BeadRange.spanning(self, other: BeadRange) -> BeadRange {
+  BeadRange { min_area: min(@min_area, other.min_area), max_area: max(@max_area, other.max_area) }
+}
+
 // Returns the bead area that leaves the most room to grow and to shrink.
-pub fn Process.middle_area(self) -> BeadArea { (@min_area + @max_area) / 2 }
+pub fn BeadRange.middle_area(self) -> BeadArea { (@min_area + @max_area) / 2 }
 
 // Returns the areas of a layer that either `before` or `after` beads could fill equally well.
-pub fn Process.layer_areas(self, before: Count, after: Count) -> AreaRange {
+pub fn BeadRange.layer_areas(self, before: Count, after: Count) -> AreaRange {
   AreaRange { least: max(before, after) * @min_area, most: min(before, after) * @max_area }
 }
 
 // Returns the ranges of area that some number of beads can fill, as far as they reach into
 // `possible`.
-pub fn Process.whole_bead_areas(self, possible: AreaRange) -> List<AreaRange> {
+pub fn BeadRange.whole_bead_areas(self, possible: AreaRange) -> List<AreaRange> {
   var ranges = List<AreaRange>()
   for count in max(possible.least.ceil_div(@max_area), 1)..=possible.most / @min_area {
     // Once a count's range meets the next one's, so do all the later ones.

@@ -1,5 +1,3 @@
-import ./samples { arc_process }
-
 // Each of these is a number of hundredths of a mm².
 type Bead = Int where 1 <= it <= 30
 type Spread = Int where 0 <= it <= 10
@@ -11,11 +9,11 @@ test "an area is in a listed range just if some number of beads fills it" (
   least: Whole,
   more: Whole,
 ) {
-  process = Process { ..arc_process, min_area: bead * 10_000, max_area: (bead + spread) * 10_000 }
+  areas = BeadRange { min_area: bead * 10_000, max_area: (bead + spread) * 10_000 }
   possible = AreaRange { least: least * 10_000, most: (least + more) * 10_000 }
-  ranges = process.whole_bead_areas(possible)
+  ranges = areas.whole_bead_areas(possible)
   for area in possible.least..=possible.most by 5_000 {
-    beads = area / process.min_area
-    expect ranges.any(range => range.has(area)) == (beads >= 1 and area <= beads * process.max_area)
+    beads = area / areas.min_area
+    expect ranges.any(range => range.has(area)) == (beads >= 1 and area <= beads * areas.max_area)
   }
 }

@@ -20,13 +20,25 @@ pub data Recipe {
   max_layer: F64 = 6.5,
   cap_height: F64 = 1.5,
   max_reinforcement: F64 = 3.0,
+  cap_areas: (F64, F64)? = none,
 }
 
 pub fn Recipe.arguments(self) -> Text {
-  "--seed {@seed} --length {@length} --spacing {@spacing} --wavelength {@wavelength} "
+  var words = "--seed {@seed} --length {@length} --spacing {@spacing} --wavelength {@wavelength} "
     + "--thickness {@thickness} --root-face {@root_face} --gap {@gap} --gap-wander {@gap_wander} "
     + "--bevel {@bevel} --bevel-wander {@bevel_wander} "
     + "--min-area {@min_area} --max-area {@max_area} "
     + "--layer {@layer} --min-layer {@min_layer} --max-layer {@max_layer} "
     + "--cap-height {@cap_height} --max-reinforcement {@max_reinforcement}"
+  if @cap_areas is some((least, most)) {
+    words.add(" --cap-min-area {least} --cap-max-area {most}")
+  }
+
+  words
+}
+
+// Returns the least and the most area of a bead in a layer, which counts from 1.
+pub fn Recipe.areas_in(self, layer: Int, layers: Int) -> (F64, F64) {
+  if layer == layers and @cap_areas is some(own) { return own }
+  (@min_area, @max_area)
 }

@@ -1,11 +1,11 @@
 // The text that the tool prints.
 import unicode
 import ./plan { NoPlan, Plan }
-import ./process { Process }
+import ./process { BeadRange, Process }
 import ./seam { Seam }
 import ./units { degrees, mm, short_degrees, short_mm, short_square_mm, square_mm }
 
-pub fn describe_joint(seam: Seam) -> Text {
+fn describe_joint(seam: Seam) -> Text {
   joint = seam.joint
   "Seam {seam.seed}: {short_mm(joint.length)} mm long in {short_mm(joint.thickness)} mm plate, "
     + "root face {short_mm(joint.root_face)} mm, "
@@ -13,11 +13,26 @@ pub fn describe_joint(seam: Seam) -> Text {
     + "bevels {short_degrees(joint.bevel)} ± {short_degrees(joint.bevel_wander)}°"
 }
 
-pub fn describe_process(process: Process) -> Text {
-  "Beads {short_square_mm(process.min_area)} to {short_square_mm(process.max_area)} mm², "
+fn describe_areas(areas: BeadRange) -> Text {
+  "{short_square_mm(areas.min_area)} to {short_square_mm(areas.max_area)} mm²"
+}
+
+fn describe_process(process: Process) -> Text {
+  "Beads {describe_areas(process.areas(:fill))}, "
     + "layers {short_mm(process.min_layer)} to {short_mm(process.max_layer)} mm thick "
     + "({short_mm(process.layer)} preferred), "
     + "cap {short_mm(process.cap_height)} to {short_mm(process.max_reinforcement)} mm high"
+}
+
+// Returns the lines that give the recipe, above the tables and the drawing.
+pub fn heading(plan: Plan) -> List<Text> {
+  process = plan.process
+  var lines: List<Text> = [describe_joint(plan.seam), describe_process(process)]
+  if process.cap_areas is not none {
+    lines.push("Cap beads {describe_areas(process.areas(:cap))}, overlap 0 mm")
+  }
+
+  lines
 }
 
 // Lays out rows of numbers, which all have as many cells as the first.
@@ -70,7 +85,7 @@ fn breakpoint_table(plan: Plan) -> Text {
         mm(plan.seam.stations[point.station].position),
         "{point.before}",
         "{point.after}",
-        if plan.is_step(layer, point) { "step" } else { "flush" },
+        if plan.is_step(index, point) { "step" } else { "flush" },
       ])
     }
   }
@@ -80,8 +95,7 @@ fn breakpoint_table(plan: Plan) -> Text {
 
 pub fn text(plan: Plan) -> Text {
   """
-    {describe_joint(plan.seam)}
-    {describe_process(plan.process)}
+    {heading(plan).join("\n")}
 
     Beads per station (L1 is the root layer, and * marks a breakpoint)
     {station_table(plan)}
@@ -91,7 +105,7 @@ pub fn text(plan: Plan) -> Text {
 }
 
 // Says why there's no plan, and what to change.
-pub fn explain(failure: NoPlan) -> Text {
+pub fn explain(failure: NoPlan, process: Process) -> Text {
   widen = "Try a wider range of areas, smaller beads or a wider range of layer thickness"
   match failure {
     :layers_miss_cap =>
@@ -102,6 +116,9 @@ pub fn explain(failure: NoPlan) -> Text {
     :layer_counts_differ(position) =>
       "no one number of layers fills the groove all the way from 0 to {short_mm(position)} mm "
         + "along the seam. {widen}"
+    :areas_too_close if process.cap_areas is not none =>
+      "--min-area and --max-area, or --cap-min-area and --cap-max-area, are too close together "
+        + "for heights in whole micrometers. Try a wider range of areas"
     :areas_too_close =>
       "--min-area and --max-area are too close together for heights in whole micrometers. "
         + "Try a wider range of areas"

@@ -40,6 +40,7 @@ pub fn square_sites(widths: [Int], slack: Int) -> List<Site> {
     },
     bottom: 0,
     window: Window { low: 2_000 - slack, aim: 2_000, high: 2_000 + slack },
+    role: :cap,
     layers_above: 0,
   })
 }

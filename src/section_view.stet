@@ -51,7 +51,8 @@ fn outlines(frame: Frame, groove: Groove, fill: Fill) -> List<List<Point>> {
 }
 
 fn shade(area: Int, process: Process) -> Int {
-  (area - process.min_area) * shades / (process.max_area - process.min_area + 1)
+  areas = process.all_areas()
+  (area - areas.min_area) * shades / (areas.max_area - areas.min_area + 1)
 }
 
 fn plates(frame: Frame, groove: Groove) -> List<Html> {
@@ -114,12 +115,13 @@ fn heading(process: Process) -> List<Html> {
     + "A layer is outlined where its count changes."
   right = page_width - margin - 60.0
   left = right - 24.0 * F64(shades)
+  areas = process.all_areas()
 
   var shapes: List<Html> = [
     svg.label("heading", margin, 24.0, "Cross-sections"),
     svg.label("note", margin, 44.0, note),
-    svg.label("note end", left - 6.0, 44.0, "Bead area {short_square_mm(process.min_area)}"),
-    svg.label("note", right + 6.0, 44.0, "{short_square_mm(process.max_area)} mm²"),
+    svg.label("note end", left - 6.0, 44.0, "Bead area {short_square_mm(areas.min_area)}"),
+    svg.label("note", right + 6.0, 44.0, "{short_square_mm(areas.max_area)} mm²"),
   ]
   for step in 0..shades {
     shapes.push(svg.box("bead size{step}", left + 24.0 * F64(step), 34.0, 24.0, 12.0))

@@ -1,3 +1,4 @@
+import ./process { BeadRange }
 import ./samples { arc_process }
 import ./seam { Joint }
 
@@ -43,4 +44,15 @@ test "each bead is drawn with the area that the plan gives it" (seed: u64) {
 test "the shades span the range of areas" {
   expect shade(16_000_000, arc_process) == 0 and shade(22_000_000, arc_process) == 4
   expect shade(16_000_000, Process { ..arc_process, max_area: 16_000_000 }) == 0
+}
+
+test "the shades span the cap's range too" {
+  process = Process {
+    ..arc_process,
+    cap_areas: BeadRange { min_area: 8_000_000, max_area: 9_000_000 },
+  }
+
+  expect shade(8_000_000, process) == 0 and shade(16_000_000, process) == 2
+  expect shade(22_000_000, process) == 4
+  expect heading(process).any(shape => shape.text().contains(">Bead area 8<"))
 }
