@@ -72,7 +72,12 @@ fn check_layer(beads: [Bead], layers: Int, recipe: Recipe) {
   expect is_near(first.top_left_mm, first.left_wall(first.top_mm, recipe))
   expect is_near(last.bottom_right_mm, last.right_wall(last.bottom_mm, recipe))
   expect is_near(last.top_right_mm, last.right_wall(last.top_mm, recipe))
-  expect is_between(first.top_mm - first.bottom_mm, recipe.min_layer, recipe.max_layer)
+
+  (thinnest, thickest) = recipe.thickness_of(first.layer)
+  expect is_between(first.top_mm - first.bottom_mm, thinnest, thickest)
+  if first.layer == 1 and recipe.root_areas is not none {
+    expect beads.size == 1 and first.top_mm >= recipe.root_face and layers > 1
+  }
 
   count = F64(beads.size)
   area = first.layer_area(recipe) / count
@@ -151,6 +156,11 @@ pub fn heading(recipe: Recipe) -> List<Text> {
       + "layers {recipe.min_layer} to {recipe.max_layer} mm thick ({recipe.layer} preferred), "
       + "cap {recipe.cap_height} to {recipe.max_reinforcement} mm high",
   ]
+  if recipe.root_areas is some((least, most)) {
+    (thinnest, thickest) = recipe.thickness_of(1)
+    lines.push("Root pass {least} to {most} mm², {thinnest} to {thickest} mm thick")
+  }
+
   if recipe.cap_areas is some((least, most)) {
     lines.push("Cap beads {least} to {most} mm², overlap 0 mm")
   }

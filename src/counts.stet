@@ -25,7 +25,8 @@ const off_middle_weight = 0.001
 pub data Stuck { station: Size }
 
 fn ideal_count(site: Site, window: Window, process: Process) -> Int {
-  site.groove.area_between(site.bottom, window.aim) / process.areas(site.role).middle_area()
+  count = site.groove.area_between(site.bottom, window.aim) / process.areas(site.role).middle_area()
+  if site.role.most_beads() is some(most) { min(count, most) } else { count }
 }
 
 // Returns the fewest and the most beads that are worth trying. Every station's ideal count is

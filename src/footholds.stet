@@ -1,14 +1,17 @@
 // Works back from the cap, at one station, to find the heights from which the weld can be finished.
 // A layer that ends on one of those never leaves the layers above it stuck.
-import ./fit { AreaRange, Band, Window }
+import ./fit { AreaRange, Band, Window, first_height_holding }
 import ./groove { Groove, Height }
-import ./process { Process, Role }
+import ./process { Process, Role, RootPass }
 
 // `bands[n]` has the heights from which just n more layers can end in the cap, from the lowest up.
 //
 // A band is found by its ends. So where one micrometer of height can step over the whole range of
 // areas, it may include heights that don't work.
-pub type Footholds { bands: List<List<Band>> }
+pub type Footholds { bands: List<List<Band>>, start: Start }
+
+// What the fill and the cap are laid on. A root pass has no tops if its bead doesn't fit.
+type Start = underside | root_pass(tops: Band?)
 
 pub fn Footholds.new(groove: Groove, process: Process) -> Footholds {
   var bands = List<List<Band>>()
@@ -25,12 +28,34 @@ pub fn Footholds.new(groove: Groove, process: Process) -> Footholds {
     tops = merged(tops.flat_map(band => bottoms_under(band, groove, role, process)))
   }
 
-  Footholds { bands }
+  start: Start = match process.root {
+    some(pass) => :root_pass(root_tops(groove, pass, process))
+    none => :underside
+  }
+
+  Footholds { bands, start }
+}
+
+// Returns the heights at which a root bead can end, whatever goes on top, or none if it can't fit.
+pub fn root_tops(groove: Groove, pass: RootPass, process: Process) -> Band? {
+  low = max(pass.min_layer, groove.root_face)
+  high = min(pass.max_layer, groove.thickness + process.max_reinforcement)
+  if low > high { return none }
+
+  lowest = first_height_holding(groove, low, high, pass.areas.min_area)
+  too_high = first_height_holding(groove, low, high, pass.areas.max_area + 1)
+  if lowest < too_high { Band { low: lowest, high: too_high - 1 } } else { none }
 }
 
 // Returns whether just this many layers can fill the groove, from its root.
 pub fn Footholds.allow(self, layers: Int) -> Bool {
-  @bands.get(layers) is some(bottoms) and bottoms[0].low == 0
+  match @start {
+    :underside => @bands.get(layers) is some(bottoms) and bottoms[0].low == 0
+    :root_pass(none) => false
+    :root_pass(some(tops)) => layers >= 2
+      and @bands.get(layers - 1) is some(bottoms)
+      and bottoms.any(band => band.low <= tops.high and band.high >= tops.low)
+  }
 }
 
 // Returns the bands that reach into a window, from which just this many layers can end in the cap.

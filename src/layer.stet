@@ -22,6 +22,8 @@ pub fn Site.top_for(self, process: Process, count: Count) -> Height? {
 // Returns a top that suits both counts, so that the layer can change from one to the other here
 // without a step in its surface.
 pub fn Site.flush_top(self, process: Process, before: Count, after: Count) -> Height? {
+  if @role.most_beads() is some(most) and after > most { return none }
+
   allowed = process.areas(@role).layer_areas(before, after)
   if @footholds is some(bands) { return @top_on(bands, allowed) }
 
@@ -73,6 +75,11 @@ pub spec fn is_in_range(groove: Groove, fill: Fill, areas: BeadRange) -> Bool {
   fill.count * areas.min_area <= area <= fill.count * areas.max_area
 }
 
+// Says that a layer with this role may have this many beads.
+pub spec fn may_have(role: Role, count: Int) -> Bool {
+  if role is :root(_) { count == 1 }
+}
+
 // Lays a layer with these counts, or returns none if they don't fit at some station.
 pub fn Layer.lay(sites: [Site], counts: [Count], process: Process) -> Layer? {
   require counts.size == sites.size
@@ -82,6 +89,7 @@ pub fn Layer.lay(sites: [Site], counts: [Count], process: Process) -> Layer? {
         and fill.bottom == sites[index].bottom
         and sites[index].window.low <= fill.top <= sites[index].window.high
         and is_in_range(sites[index].groove, fill, process.areas(sites[index].role))
+        and may_have(sites[index].role, fill.count)
     }
   }
 

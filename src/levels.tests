@@ -1,29 +1,50 @@
-import ./samples { arc_process }
+import ./samples { arc_process, root_pass }
+
+fn plate(thickness: Int) -> Groove {
+  Groove { thickness, root_face: 2_500, gap: 3_000, left_slope: 0, right_slope: 0 }
+}
 
 test "the number of preferred layers that ends nearest the cap height is tried first" {
   // The cap is 11.5 to 13 mm high, and layers are 1.5 to 6.5 mm thick.
-  expect layer_counts(10_000, arc_process) == [4, 3, 5, 2, 6, 7, 8]
+  expect layer_counts(plate(10_000), arc_process) == [4, 3, 5, 2, 6, 7, 8]
 
   // One layer of 3 mm ends nearer to 4.4 mm than two do, though 2.2 mm is nearer to 3 than 4.4 is.
-  expect layer_counts(2_900, arc_process) == [1, 2, 3]
+  expect layer_counts(plate(2_900), arc_process) == [1, 2, 3]
 
   thick_layers = Process { ..arc_process, min_layer: 6_000, layer: 6_000 }
-  expect layer_counts(7_000, thick_layers).is_empty()
+  expect layer_counts(plate(7_000), thick_layers).is_empty()
 }
 
 test "a level holds a whole number of mid-sized beads, and the last one is the cap" {
   square = Groove { thickness: 10_500, root_face: 0, gap: 10_000, left_slope: 0, right_slope: 0 }
 
   // An even share is 3 mm, or 30 mm², which is nearest to two beads of 19 mm².
-  expect level(square, 0, 3, arc_process) == 3_800
-  expect level(square, 9_000, 0, arc_process) == 12_000
+  expect level(square, 0, :fill, 3, arc_process) == 3_800
+  expect level(square, 9_000, :cap, 0, arc_process) == 12_000
 }
 
 test "a window leaves room for the layers above" {
-  expect window(10_000, 0, 3_000, 3, arc_process) == Window { low: 1_500, aim: 3_000, high: 6_500 }
-  expect window(10_000, 0, 3_000, 1, arc_process) == Window { low: 5_000, aim: 5_000, high: 6_500 }
-  expect window(10_000, 0, 3_000, 7, arc_process) == Window { low: 1_500, aim: 2_500, high: 2_500 }
-  expect window(10_000, 9_000, 11_500, 0, arc_process)
+  expect window(plate(10_000), 0, 3_000, :fill, 3, arc_process)
+    == Window { low: 1_500, aim: 3_000, high: 6_500 }
+  expect window(plate(10_000), 0, 3_000, :fill, 1, arc_process)
+    == Window { low: 5_000, aim: 5_000, high: 6_500 }
+  expect window(plate(10_000), 0, 3_000, :fill, 7, arc_process)
+    == Window { low: 1_500, aim: 2_500, high: 2_500 }
+  expect window(plate(10_000), 9_000, 11_500, :cap, 0, arc_process)
     == Window { low: 11_500, aim: 11_500, high: 13_000 }
-  expect window(10_000, 0, 3_000, 0, arc_process) is none
+  expect window(plate(10_000), 0, 3_000, :cap, 0, arc_process) is none
+}
+
+test "a root pass is one of the layers, but never the only one" {
+  // The root ends 2.5 to 3.5 mm up, and the cap 4.4 to 5.9 mm up.
+  process = Process { ..arc_process, root: root_pass }
+  expect layer_counts(plate(2_900), process) == [2, 3]
+  expect layer_counts(plate(10_000), process) == [4, 3, 5, 6, 7, 8]
+  expect layer_counts(Groove { ..plate(10_000), root_face: 3_501 }, process).is_empty()
+}
+
+test "a root pass aims for one mid-sized bead, and has to reach the top of the root face" {
+  expect level(plate(10_000), 0, :root(root_pass), 1, arc_process) == 2_500
+  expect window(plate(10_000), 0, 2_000, :root(root_pass), 3, arc_process)
+    == Window { low: 2_500, aim: 2_500, high: 3_500 }
 }

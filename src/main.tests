@@ -173,6 +173,37 @@ test "a cap with its own range keeps to it, and its breakpoints are judged by it
   })
 }
 
+test "a root pass gives a plan to a gap that's too narrow for the other beads" with scenarios {
+  narrow = Recipe { length: 2_000.0, gap: 2.0 }
+  with_tool(() => {
+    expect run_audited(narrow).exit_code == 1
+    expect run_audited(Recipe { ..narrow, root_areas: (6.0, 9.0) }).exit_code == 0
+  })
+}
+
+test "a refusal says root pass just if no root bead fits at its place" with scenarios {
+  with_tool(() => {
+    // The root face is higher than the thickest root pass.
+    ran = run_command("--root-face 4 --root-min-area 5 --root-max-area 30 --root-max-layer 3.5")
+    expect ran.exit_code == 1 and ran.stdout == ""
+    expect ran.stderr.contains("found no plan: no bead fits as the root pass at 0 mm along")
+
+    // The gap is 5.021 mm at the first station and 3.711 mm at the second.
+    wandering = "--seed 7 --spacing 100 --gap-wander 1.5 --root-face 3 --root-max-layer 3"
+    expect run_command("{wandering} --root-min-area 12 --root-max-area 17").stderr
+      .contains("root pass at 100 mm along the seam")
+
+    // A root fits at the first station, but nothing else does.
+    stuck =
+      run_command("{wandering} --root-min-area 12 --root-max-area 17 --min-area 500 --max-area 600")
+    expect stuck.stderr.contains(" at 0 mm along") and not stuck.stderr.contains("root pass")
+
+    // One bead would fill this groove, but a root pass can't be the final layer.
+    ran_alone = run_command("{square} --root-min-area 39 --root-max-area 45 --root-max-layer 8")
+    expect ran_alone.exit_code == 1 and not ran_alone.stderr.contains("root pass")
+  })
+}
+
 test "the audit meets breakpoints of both kinds" with scenarios {
   with_tool(() => {
     expect run_audited(narrow_gap).stdout.contains(" flush\n")
@@ -228,14 +259,21 @@ fn AnyRecipe.recipe(self) -> Recipe {
 }
 
 // The settings that a procedure may add to a recipe, given in the same way.
-data AnyProcedure { cap_areas: (Areas, Areas)? }
+data AnyProcedure { root: ((Areas, Areas), Heights, Heights)?, cap_areas: (Areas, Areas)? }
 
 fn area_range(steps: (Areas, Areas)) -> (F64, F64) {
   (F64(300 + steps.0) / 100.0, F64(300 + steps.0 + steps.1) / 100.0)
 }
 
 fn AnyProcedure.added_to(self, recipe: Recipe) -> Recipe {
-  Recipe { ..recipe, cap_areas: @cap_areas.map(steps => area_range(steps)) }
+  capped = Recipe { ..recipe, cap_areas: @cap_areas.map(steps => area_range(steps)) }
+  (areas, least_layer, layer_spread) = @root else return capped
+  Recipe {
+    ..capped,
+    root_areas: area_range(areas),
+    root_min_layer: F64(1 + least_layer / 2) / 1_000.0,
+    root_max_layer: F64(1 + least_layer / 2 + 3 * layer_spread) / 1_000.0,
+  }
 }
 
 fn expect_plan_or_refusal(recipe: Recipe) {
@@ -411,6 +449,15 @@ table BadRecipe | arguments: Str   | message: Str {
 }
 
 const bad_procedures: List<(Text, Text)> = [
+  ("--root-min-area 6", "--root-min-area needs --root-max-area"),
+  ("--root-max-area 9", "--root-max-area needs --root-min-area"),
+  ("--root-min-area 9 --root-max-area 6", "--root-min-area is above --root-max-area"),
+  ("--root-min-area 0 --root-max-area 6", "--root-min-area: must be above 0"),
+  ("--root-min-layer 2", "--root-min-layer needs --root-min-area and --root-max-area"),
+  ("--root-max-layer 1", "--root-max-layer needs --root-min-area and --root-max-area"),
+  ("--root-min-area 6 --root-max-area 9 --root-min-layer 0", "--root-min-layer: must be above 0"),
+  ("--root-min-area 6 --root-max-area 9 --root-min-layer 7", "is above --root-max-layer"),
+  ("--root-min-area 6 --root-max-area 9 --root-max-layer 1", "--root-min-layer is above"),
   ("--cap-min-area 12", "--cap-min-area needs --cap-max-area"),
   ("--cap-max-area 12", "--cap-max-area needs --cap-min-area"),
   ("--cap-min-area 13 --cap-max-area 12", "--cap-min-area is above --cap-max-area"),

@@ -13,6 +13,14 @@ fn fewest_beads(area: Int, range: BeadRange) -> Int? {
   if beads * range.min_area <= area { beads } else { none }
 }
 
+// Returns whether one bead up to this height keeps the root pass's own rules.
+pub fn is_root_top(groove: Groove, top: Int, process: Process) -> Bool {
+  pass = process.root else return false
+  pass.min_layer <= top <= pass.max_layer
+    and groove.root_face <= top <= groove.thickness + process.max_reinforcement
+    and pass.areas.min_area <= groove.area_below(top) <= pass.areas.max_area
+}
+
 // Returns the numbers of layers that can fill this groove, as a bit for each.
 pub fn possible_layer_counts(groove: Groove, process: Process) -> u64 {
   highest = (groove.thickness + process.max_reinforcement) / step
@@ -23,8 +31,10 @@ pub fn possible_layer_counts(groove: Groove, process: Process) -> u64 {
 
   // `ways` has the numbers of layers that can reach each height, before the cap goes on.
   var ways = List.filled(highest + 1, u64(0)), to_cap = u64(0)
-  ways[0] = 1
+  if process.root is none { ways[0] = 1 }
   for top in 1..=highest {
+    if is_root_top(groove, top * step, process) { ways[top] = 2 }
+
     can_be_cap = top * step >= groove.thickness + process.cap_height
     for bottom in max(top - process.max_layer / step, 0)..=top - process.min_layer.ceil_div(step) {
       area = areas[top] - areas[bottom]

@@ -1,6 +1,6 @@
 // The command line, and the recipe that it describes.
 import cli
-import ./process { BeadRange, Process }
+import ./process { BeadRange, Process, RootPass }
 import ./seam { Joint }
 import ./units { Degrees, Millimeters, SquareMillimeters, area_step }
 
@@ -12,28 +12,32 @@ type BeadArea = SquareMillimeters where 0 < it <= 100_000, "must be above 0, and
 
 // Generates a seam whose gap and bevels wander, and plans the beads that fill its groove.
 pub data Options {
-  seed: u64 = 1,                  // picks the seam
-  length: Along = 2_000,          // the seam's length
-  spacing: Along = 20,            // from one station to the next
-  wavelength: Along = 600,        // roughly, from one widest place to the next
-  thickness: Depth = 25,          // the plates' thickness
-  root_face: Across = 1.5,        // the upright part of each edge, below its bevel
-  gap: Across = 4,                // the nominal root gap
-  gap_wander: Across = 2,         // how far the gap may stray, either way
-  bevel: Bevel = 25,              // each plate's nominal bevel, from upright
-  bevel_wander: Bevel = 5,        // how far each bevel may stray, either way
-  min_area: BeadArea = 16,        // the smallest bead's cross-section
-  max_area: BeadArea = 22,        // the largest bead's cross-section
-  layer: Depth = 3,               // the preferred thickness of a layer
-  min_layer: Depth = 1.5,         // the thinnest that a layer may be
-  max_layer: Depth = 6.5,         // the thickest that a layer may be
-  cap_height: Across = 1.5,       // how far above the plate the cap has to come
+  seed: u64 = 1,  // picks the seam
+  length: Along = 2_000,  // the seam's length
+  spacing: Along = 20,  // from one station to the next
+  wavelength: Along = 600,  // roughly, from one widest place to the next
+  thickness: Depth = 25,  // the plates' thickness
+  root_face: Across = 1.5,  // the upright part of each edge, below its bevel
+  gap: Across = 4,  // the nominal root gap
+  gap_wander: Across = 2,  // how far the gap may stray, either way
+  bevel: Bevel = 25,  // each plate's nominal bevel, from upright
+  bevel_wander: Bevel = 5,  // how far each bevel may stray, either way
+  min_area: BeadArea = 16,  // the smallest bead's cross-section
+  max_area: BeadArea = 22,  // the largest bead's cross-section
+  layer: Depth = 3,  // the preferred thickness of a layer
+  min_layer: Depth = 1.5,  // the thinnest that a layer may be
+  max_layer: Depth = 6.5,  // the thickest that a layer may be
+  cap_height: Across = 1.5,  // how far above the plate the cap has to come
   max_reinforcement: Across = 3,  // how far above the plate it may come
-  cap_min_area: BeadArea?,        // the smallest bead in the final layer, if it has its own range
-  cap_max_area: BeadArea?,        // the largest bead in the final layer
-  csv: cli.File?,                 // also save every bead at every station here
-  svg: cli.File?,                 // also save a drawing here
-  all_sections: Bool,             // draw every station's cross-section, not just the key ones
+  root_min_area: BeadArea?,  // the smallest bead in a root pass, which makes layer 1 a single bead
+  root_max_area: BeadArea?,  // the largest bead in a root pass
+  root_min_layer: Depth?,  // the thinnest that a root pass may be (--min-layer by default)
+  root_max_layer: Depth?,  // the thickest that a root pass may be (--max-layer by default)
+  cap_min_area: BeadArea?,  // the smallest bead in the final layer, if it has its own range
+  cap_max_area: BeadArea?,  // the largest bead in the final layer
+  csv: cli.File?,  // also save every bead at every station here
+  svg: cli.File?,  // also save a drawing here
+  all_sections: Bool,  // draw every station's cross-section, not just the key ones
 }
   where root_face <= thickness, "--root-face is above --thickness",
     gap_wander <= gap, "--gap-wander is above --gap",
@@ -44,6 +48,15 @@ pub data Options {
     min_layer <= layer <= max_layer, "--layer isn't between --min-layer and --max-layer",
     cap_height <= max_reinforcement, "--cap-height is above --max-reinforcement",
     svg is not none or not all_sections, "--all-sections needs --svg",
+    root_min_area is none or root_max_area is not none, "--root-min-area needs --root-max-area",
+    root_max_area is none or root_min_area is not none, "--root-max-area needs --root-min-area",
+    is_in_order(root_min_area, root_max_area), "--root-min-area is above --root-max-area",
+    root_min_layer is none or root_min_area is not none,
+    "--root-min-layer needs --root-min-area and --root-max-area",
+    root_max_layer is none or root_min_area is not none,
+    "--root-max-layer needs --root-min-area and --root-max-area",
+    (root_min_layer else min_layer) <= (root_max_layer else max_layer),
+    "--root-min-layer is above --root-max-layer (they default to --min-layer and --max-layer)",
     cap_min_area is none or cap_max_area is not none, "--cap-min-area needs --cap-max-area",
     cap_max_area is none or cap_min_area is not none, "--cap-max-area needs --cap-min-area",
     is_in_order(cap_min_area, cap_max_area), "--cap-min-area is above --cap-max-area"
@@ -70,6 +83,10 @@ pub Options is cli.Cli {
   max_layer as "--max-layer MM"
   cap_height as "--cap-height MM"
   max_reinforcement as "--max-reinforcement MM"
+  root_min_area as "--root-min-area MM2"
+  root_max_area as "--root-max-area MM2"
+  root_min_layer as "--root-min-layer MM"
+  root_max_layer as "--root-max-layer MM"
   cap_min_area as "--cap-min-area MM2"
   cap_max_area as "--cap-max-area MM2"
 }
@@ -97,7 +114,16 @@ pub fn Options.process(self) -> Process {
     max_layer: @max_layer.units,
     cap_height: @cap_height.units,
     max_reinforcement: @max_reinforcement.units,
+    root: @root_pass(),
     cap_areas: bead_range(@cap_min_area, @cap_max_area),
+  }
+}
+
+fn Options.root_pass(self) -> RootPass? {
+  RootPass {
+    areas: try bead_range(@root_min_area, @root_max_area),
+    min_layer: (@root_min_layer else @min_layer).units,
+    max_layer: (@root_max_layer else @max_layer).units,
   }
 }
 

@@ -1,10 +1,10 @@
 // Stacks layers from the root to the cap.
 import ./beads { Fill }
 import ./counts
-import ./footholds { Footholds }
+import ./footholds { Footholds, root_tops }
 import ./groove { Groove, Height }
-import ./layer { Breakpoint, Layer, Site, is_in_range }
-import ./levels
+import ./layer { Breakpoint, Layer, Site, is_in_range, may_have }
+import ./levels { may_span }
 import ./process { Process, Role }
 import ./seam { Seam, Station }
 
@@ -14,6 +14,7 @@ pub type Plan {
   pub readonly layers: List<Layer>,  // From the root up.
 }
   claim @layers.size >= 1
+  claim if @process.root is not none { @layers.size >= 2 }
   claim every index, layer in @layers {
     keeps_to_process(layer, @process.role(index, @layers.size), @seam.stations, @process)
   }
@@ -27,8 +28,8 @@ pub type Plan {
     fill.top >= @seam.joint.thickness + @process.cap_height
   }
 
-// Says that the layer runs the whole seam. At each station its beads are in its role's range, it
-// has an allowed thickness, and it doesn't go past the allowed reinforcement.
+// Says that the layer runs the whole seam. At each station its beads and its height are what its
+// role allows, and it doesn't go past the allowed reinforcement.
 pub spec fn keeps_to_process(
   layer: Layer,
   role: Role,
@@ -37,7 +38,8 @@ pub spec fn keeps_to_process(
 ) -> Bool {
   layer.fills.size == stations.size and every index, fill in layer.fills {
     is_in_range(stations[index].groove, fill, process.areas(role))
-      and process.min_layer <= fill.top - fill.bottom <= process.max_layer
+      and may_have(role, fill.count)
+      and may_span(stations[index].groove, role, fill.bottom, fill.top, process)
       and fill.top <= stations[index].groove.thickness + process.max_reinforcement
   }
 }
@@ -49,6 +51,7 @@ pub spec fn lies_on(upper: Layer, lower: Layer) -> Bool {
 
 pub type NoPlan =
   | layers_miss_cap  // No number of layers of an allowed thickness ends in the cap.
+  | no_root_pass(position: Int)  // No root bead fits here.
   | unfillable(position: Int)  // No number of layers fills the groove here.
   | layer_counts_differ(position: Int)  // Some do, but none that also fills all of it before here.
   | areas_too_close  // Heights in whole micrometers step over the range, so there's no telling.
@@ -57,8 +60,12 @@ pub type NoPlan =
 pub fn Plan.new(take seam: Seam, process: Process) -> Plan uses nothing {
   claim if succeeds { result.seam == old seam and result.process == process }
 
-  layer_counts = levels.layer_counts(seam.joint.thickness, process)
-  if layer_counts.is_empty() { fail NoPlan.layers_miss_cap }
+  // The stations all have the same heights, and only differ in their widths.
+  layer_counts = levels.layer_counts(seam.stations[0].groove, process)
+  if layer_counts.is_empty() {
+    require_root_fits(seam.stations[0], process)
+    fail NoPlan.layers_miss_cap
+  }
 
   // The quick search suits most seams. It comes first, so that their seeds keep their plans.
   for layer_count in layer_counts {
@@ -68,8 +75,8 @@ pub fn Plan.new(take seam: Seam, process: Process) -> Plan uses nothing {
 
   // It can lay a layer that leaves those above it stuck, which keeping to the footholds rules out.
   // They're bands of heights, so they say nothing if every bead has to have one exact area.
-  all_areas = process.all_areas()
-  if all_areas.min_area == all_areas.max_area { fail NoPlan.areas_too_close }
+  areas = process.all_areas()
+  if process.root is none and areas.min_area == areas.max_area { fail NoPlan.areas_too_close }
 
   (footholds, allowed_counts) = survey(seam, layer_counts, process)
   for layer_count in allowed_counts {
@@ -80,11 +87,18 @@ pub fn Plan.new(take seam: Seam, process: Process) -> Plan uses nothing {
   fail NoPlan.areas_too_close
 }
 
+fn require_root_fits(station: Station, process: Process) {
+  if process.root is some(pass) and root_tops(station.groove, pass, process) is none {
+    fail NoPlan.no_root_pass(station.position)
+  }
+}
+
 // Returns each station's footholds, and those of `layer_counts` that every station allows. It fails
 // at the first station that leaves none.
 fn survey(seam: Seam, layer_counts: [Int], process: Process) -> (List<Footholds>, List<Int>) {
   var footholds = List<Footholds>(), allowed = copy layer_counts
   for station in seam.stations {
+    require_root_fits(station, process)
     here = Footholds.new(station.groove, process)
     if not layer_counts.any(count => here.allow(count)) { fail NoPlan.unfillable(station.position) }
 
@@ -117,7 +131,7 @@ pub fn Plan.is_step(self, layer: Size, point: Breakpoint) -> Bool {
 
 // If it's given each station's footholds, it ends every layer on one.
 fn stack(seam: Seam, layer_count: Int, process: Process, footholds: [Footholds]?) -> List<Layer> {
-  require layer_count >= 1
+  require layer_count >= 1, process.root is none or layer_count >= 2
   claim if succeeds {
     result.size == layer_count
       and (every index, layer in result {
@@ -169,18 +183,18 @@ fn sites_on(
     site.groove == stations[index].groove
       and site.bottom == bottoms[index]
       and site.role == role
-      and site.bottom + process.min_layer <= site.window.low
-      and site.window.high <= site.bottom + process.max_layer
+      and may_span(site.groove, role, site.bottom, site.window.low, process)
+      and may_span(site.groove, role, site.bottom, site.window.high, process)
       and site.window.high <= site.groove.thickness + process.max_reinforcement
       and (layers_above > 0 or site.window.low >= site.groove.thickness + process.cap_height)
   }
 
   average_bottom = bottoms.sum() / bottoms.size
-  level = levels.level(average_groove(stations), average_bottom, layers_above, process)
+  level = levels.level(average_groove(stations), average_bottom, role, layers_above, process)
 
   List.filled_by(stations.size, index => {
     (groove, bottom) = (stations[index].groove, bottoms[index])
-    window = levels.window(groove.thickness, bottom, level, layers_above, process)
+    window = levels.window(groove, bottom, level, role, layers_above, process)
       else panic("each layer leaves room for those above it")
     bands = footholds.map(known => known[index].within(window, layers_above))
     Site { groove, bottom, window, role, layers_above, footholds: bands }

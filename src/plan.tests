@@ -1,6 +1,6 @@
 import random
 import ./model
-import ./process { BeadRange }
+import ./process { BeadRange, RootPass }
 import ./samples { arc_process }
 import ./seam { Joint }
 
@@ -102,11 +102,21 @@ fn tight_range(edit rng: random.Rng, least: Int) -> BeadRange {
   BeadRange { min_area, max_area: min_area + 1_000_000 * (1 + rng.below(5)) }
 }
 
-// Returns a tight recipe, which may have settings for its cap.
+fn tight_root(edit rng: random.Rng) -> RootPass {
+  (min_area, min_layer) = (1_000_000 * (3 + rng.below(20)), 500 + 500 * rng.below(5))
+  RootPass {
+    areas: BeadRange { min_area, max_area: min_area + 1_000_000 * rng.below(16) },
+    min_layer,
+    max_layer: min_layer + 500 * rng.below(12),
+  }
+}
+
+// Returns a tight recipe, which may have settings for its root and its cap.
 fn tight_procedure(edit rng: random.Rng) -> (Seam, Process) {
   (generated, plain) = tight_recipe(edit rng)
   cap_areas: BeadRange? = if rng.below(2) == 0 { tight_range(edit rng, 4) } else { none }
-  (generated, Process { ..plain, cap_areas })
+  root: RootPass? = if rng.below(2) == 0 { tight_root(edit rng) } else { none }
+  (generated, Process { ..plain, root, cap_areas })
 }
 
 // Returns twenty recipes that only have the plain options, and twenty that may have any.
@@ -134,17 +144,33 @@ fn layer_counts_between(seam: Seam, process: Process, first: Int, last: Int) -> 
   shared
 }
 
+// Tries every micrometer, to see if there should be a root pass at this position and none fits.
+fn lacks_root_bead(seam: Seam, process: Process, position: Int) -> Bool {
+  pass = process.root else return false
+  station = seam.stations.first_where(each => each.position == position) else panic("no station")
+  for top in 0..=pass.max_layer {
+    if model.is_root_top(station.groove, top, process) { return false }
+  }
+
+  true
+}
+
 test "what a refusal says of the seam is true" (seed: u64) {
   for (generated, process) in tight_recipes(seed) {
     _ = Plan.new(generated, process) catch failure {
       match failure {
-        :layers_miss_cap =>
-          expect levels.layer_counts(generated.joint.thickness, process).is_empty()
-        :unfillable(position) =>
+        :layers_miss_cap => {
+          expect levels.layer_counts(generated.stations[0].groove, process).is_empty()
+          expect not lacks_root_bead(generated, process, 0)
+        }
+        :no_root_pass(position) => expect lacks_root_bead(generated, process, position)
+        :unfillable(position) => {
           expect layer_counts_between(generated, process, position, position) == 0
+          expect not lacks_root_bead(generated, process, position)
+        }
         :layer_counts_differ(position) =>
           expect position > 0 and layer_counts_between(generated, process, 0, position) == 0
-        :areas_too_close => panic("these ranges are at least 1 mm² wide")
+        :areas_too_close => panic("the ranges above the root are at least 1 mm² wide")
       }
     }
   }

@@ -9,8 +9,17 @@ pub type LayerThickness = Length where it >= 1
 // The areas that one bead may have.
 pub data BeadRange { min_area: BeadArea, max_area: BeadArea } where min_area <= max_area
 
+// A first layer that's one bead at every station, and reaches the top of the root face.
+pub data RootPass { areas: BeadRange, min_layer: LayerThickness, max_layer: LayerThickness }
+  where min_layer <= max_layer
+
 // A layer's part in the weld, which decides the limits that it keeps to.
-pub type Role = fill | cap
+pub type Role = root(RootPass) | fill | cap
+
+// Returns the most beads that a layer may have, if there's a limit.
+pub fn Role.most_beads(self) -> Int? {
+  if self is :root(_) { 1 } else { none }
+}
 
 pub data Process {
   min_area: BeadArea,
@@ -20,28 +29,35 @@ pub data Process {
   max_layer: LayerThickness,
   cap_height: Length,  // This and the reinforcement are measured from the plate's surface.
   max_reinforcement: Length,
+  root: RootPass? = none,
   cap_areas: BeadRange? = none,  // The final layer's, if it has its own.
 } where min_area <= max_area, min_layer <= layer <= max_layer, cap_height <= max_reinforcement
 
 // Returns the role of the layer at `index`, counting up from 0, in a weld of `layer_count` layers.
 pub fn Process.role(self, index: Int, layer_count: Int) -> Role {
+  if index == 0 and @root is some(pass) { return :root(pass) }
   if index + 1 == layer_count { :cap } else { :fill }
 }
 
 pub fn Process.areas(self, role: Role) -> BeadRange {
   match role {
+    :root(pass) => pass.areas
     :cap if @cap_areas is some(own) => own
     else => BeadRange { min_area: @min_area, max_area: @max_area }
   }
 }
 
-// Returns the narrowest range that suits every bead in the top `layers` layers.
+// Returns the narrowest range that suits every bead in the top `layers` layers, which lie on
+// another.
 pub fn Process.areas_of_top(self, layers: Int) -> BeadRange {
   if layers == 1 { @areas(:cap) } else { @areas(:cap).spanning(@areas(:fill)) }
 }
 
 // Returns the narrowest range that suits every bead in any weld.
-pub fn Process.all_areas(self) -> BeadRange { @areas(:cap).spanning(@areas(:fill)) }
+pub fn Process.all_areas(self) -> BeadRange {
+  upper = @areas(:cap).spanning(@areas(:fill))
+  if @root is some(pass) { upper.spanning(pass.areas) } else { upper }
+}
 
 fn BeadRange.spanning(self, other: BeadRange) -> BeadRange {
   BeadRange { min_area: min(@min_area, other.min_area), max_area: max(@max_area, other.max_area) }

@@ -20,6 +20,9 @@ pub data Recipe {
   max_layer: F64 = 6.5,
   cap_height: F64 = 1.5,
   max_reinforcement: F64 = 3.0,
+  root_areas: (F64, F64)? = none,
+  root_min_layer: F64? = none,
+  root_max_layer: F64? = none,
   cap_areas: (F64, F64)? = none,
 }
 
@@ -30,6 +33,12 @@ pub fn Recipe.arguments(self) -> Text {
     + "--min-area {@min_area} --max-area {@max_area} "
     + "--layer {@layer} --min-layer {@min_layer} --max-layer {@max_layer} "
     + "--cap-height {@cap_height} --max-reinforcement {@max_reinforcement}"
+  if @root_areas is some((least, most)) {
+    words.add(" --root-min-area {least} --root-max-area {most}")
+  }
+
+  if @root_min_layer is some(least) { words.add(" --root-min-layer {least}") }
+  if @root_max_layer is some(most) { words.add(" --root-max-layer {most}") }
   if @cap_areas is some((least, most)) {
     words.add(" --cap-min-area {least} --cap-max-area {most}")
   }
@@ -39,6 +48,13 @@ pub fn Recipe.arguments(self) -> Text {
 
 // Returns the least and the most area of a bead in a layer, which counts from 1.
 pub fn Recipe.areas_in(self, layer: Int, layers: Int) -> (F64, F64) {
+  if layer == 1 and @root_areas is some(own) { return own }
   if layer == layers and @cap_areas is some(own) { return own }
   (@min_area, @max_area)
+}
+
+// Returns the least and the most that a layer may be thick.
+pub fn Recipe.thickness_of(self, layer: Int) -> (F64, F64) {
+  if layer > 1 { return (@min_layer, @max_layer) }
+  (@root_min_layer else @min_layer, @root_max_layer else @max_layer)
 }

@@ -28,6 +28,13 @@ fn describe_process(process: Process) -> Text {
 pub fn heading(plan: Plan) -> List<Text> {
   process = plan.process
   var lines: List<Text> = [describe_joint(plan.seam), describe_process(process)]
+  if process.root is some(pass) {
+    lines.push(
+      "Root pass {describe_areas(pass.areas)}, "
+        + "{short_mm(pass.min_layer)} to {short_mm(pass.max_layer)} mm thick"
+    )
+  }
+
   if process.cap_areas is not none {
     lines.push("Cap beads {describe_areas(process.areas(:cap))}, overlap 0 mm")
   }
@@ -111,6 +118,8 @@ pub fn explain(failure: NoPlan, process: Process) -> Text {
     :layers_miss_cap =>
       "no whole number of layers ends between --cap-height and --max-reinforcement. "
         + "Widen the range from --min-layer to --max-layer"
+    :no_root_pass(position) => "no bead fits as the root pass at {short_mm(position)} mm along the seam. It has to reach the "
+      + "top of the root face. Try a wider range of root areas or of root thickness"
     :unfillable(position) =>
       "no layers of whole beads fill the groove at {short_mm(position)} mm along the seam. {widen}"
     :layer_counts_differ(position) =>

@@ -2,7 +2,7 @@
 import ./fit { Window }
 import ./groove { Groove }
 import ./layer { Site }
-import ./process { Process }
+import ./process { BeadRange, Process, RootPass }
 import ./seam { Joint }
 
 pub const joint = Joint {
@@ -25,6 +25,12 @@ pub const arc_process = Process {
   max_layer: 6_500,
   cap_height: 1_500,
   max_reinforcement: 3_000,
+}
+
+pub const root_pass = RootPass {
+  areas: BeadRange { min_area: 6_000_000, max_area: 9_000_000 },
+  min_layer: 2_000,
+  max_layer: 3_500,
 }
 
 // Returns square grooves with these widths in millimeters. A layer there should be 2 mm high, and
