@@ -51,7 +51,8 @@ pub spec fn Fill.twice_area_inside(self, groove: Groove, bead: Int) -> Int {
 
   if @top <= @bottom or not 0 <= bead < @count { return 0 }
 
-  (lower, upper) = (lanes(groove, @top - 1, @count)[bead], lanes(groove, @top, @count)[bead])
+  lower = lanes(groove, groove.just_above(@top - 1), @count)[bead]
+  upper = lanes(groove, @top, @count)[bead]
   Fill { ..self, top: @top - 1 }.twice_area_inside(groove, bead)
     + lower.right
     - lower.left

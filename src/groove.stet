@@ -19,6 +19,7 @@ pub data Groove {
   gap: Length,
   left_slope: Slope,
   right_slope: Slope,
+  overlap: Length = 0,  // How far the weld lies on each plate, above the surface.
 } where root_face <= thickness
 
 // A stretch across the groove, between two offsets.
@@ -42,26 +43,42 @@ pub spec fn Groove.exact_lean(self, slope: Int, height: Int) -> Int {
   }
 }
 
-// The distance between the walls, multiplied by `slope_rise`.
-spec fn Groove.exact_width(self, height: Int) -> Int {
-  @exact_lean(@left_slope, height) + @gap * slope_rise + @exact_lean(@right_slope, height)
+// How far the weld lies on each plate at this height. At the surface itself, it doesn't yet.
+pub spec fn Groove.overlap_at(self, height: Int) -> Int {
+  if height > @thickness { @overlap } else { 0 }
 }
 
-// Returns the two walls at this height. They go straight up from the plate's surface, so the cap is
-// as wide as the groove's mouth.
+// The distance between the walls, multiplied by `slope_rise`.
+spec fn Groove.exact_width(self, height: Int) -> Int {
+  @exact_lean(@left_slope, height)
+    + (@gap + 2 * @overlap_at(height)) * slope_rise
+    + @exact_lean(@right_slope, height)
+}
+
+// Returns the two walls at this height. Above the plate's surface they're the cap's upright edges,
+// which stand outside the groove's mouth by the overlap.
 pub fn Groove.walls_at(self, height: Height) -> Span {
   claim result.right - result.left >= @gap
-  claim -7_000_000 <= result.left <= 0 <= result.right <= 7_000_000
+  claim -7_500_000 <= result.left <= 0 <= result.right <= 7_500_000
 
   // Each wall leans by its own slope, from its edge of a gap that's centered on 0.
-  claim result.left == -(@gap / 2) - @exact_lean(@left_slope, height) / slope_rise
-  claim result.right == @gap.ceil_div(2) + @exact_lean(@right_slope, height) / slope_rise
+  claim result.left
+    == -(@gap / 2) - @exact_lean(@left_slope, height) / slope_rise - @overlap_at(height)
+  claim result.right
+    == @gap.ceil_div(2) + @exact_lean(@right_slope, height) / slope_rise + @overlap_at(height)
 
   rise = @bevel_below(height)
+  on_plate = if height > @thickness { @overlap } else { 0 }
   Span {
-    left: -(@gap / 2) - @left_slope * rise / slope_rise,
-    right: @gap - @gap / 2 + @right_slope * rise / slope_rise,
+    left: -(@gap / 2) - @left_slope * rise / slope_rise - on_plate,
+    right: @gap - @gap / 2 + @right_slope * rise / slope_rise + on_plate,
   }
+}
+
+// Returns the height whose walls are those at the bottom of the micrometer above `height`. That's
+// the same height, except at the plate's surface, where the walls jump out by the overlap.
+pub fn Groove.just_above(self, height: Height) -> Height {
+  if height == @thickness { height + 1 } else { height }
 }
 
 // The area below a height as three trapezoids: along the root face, between the bevels, and above
@@ -70,7 +87,8 @@ pub spec fn Groove.exact_area_below(self, height: Int) -> Int {
   (face, bevel) = (min(height, @root_face), max(min(height, @thickness) - @root_face, 0))
   narrow = @gap * slope_rise
   wide = narrow + (@left_slope + @right_slope) * bevel
-  2 * narrow * face + (narrow + wide) * bevel + 2 * wide * (height - face - bevel)
+  cap = wide + 2 * @overlap * slope_rise
+  2 * narrow * face + (narrow + wide) * bevel + 2 * cap * (height - face - bevel)
 }
 
 // Returns the area between the walls, from the underside of the plates up to this height.
@@ -81,9 +99,10 @@ pub fn Groove.area_below(self, height: Height) -> Area {
   rise = @bevel_below(height)
   above = max(height - @thickness, 0)
   flare = (@left_slope + @right_slope) * (rise * (rise + 2 * above))
-  prove @exact_area_below(height) == 2 * slope_rise * @gap * height + flare
+  upright = @gap * height + 2 * @overlap * above
+  prove @exact_area_below(height) == 2 * slope_rise * upright + flare
 
-  @gap * height + flare / (2 * slope_rise)
+  upright + flare / (2 * slope_rise)
 }
 
 pub fn Groove.area_between(self, bottom: Height, top: Height) -> Int {
@@ -97,7 +116,7 @@ pub spec fn Groove.twice_area_inside_walls(self, bottom: Height, top: Height) ->
 
   if top <= bottom { return 0 }
 
-  (lower, upper) = (@walls_at(top - 1), @walls_at(top))
+  (lower, upper) = (@walls_at(@just_above(top - 1)), @walls_at(top))
   @twice_area_inside_walls(bottom, top - 1) + lower.right - lower.left + upper.right - upper.left
 }
 
@@ -140,7 +159,7 @@ proof fn walls_enclose_exact_area(groove: Groove, bottom: Height, top: Height) {
 // Each micrometer of height adds just the trapezoid between the exact walls.
 proof fn slice_is_between_walls(groove: Groove, height: Height) {
   claim groove.exact_area_below(height + 1) - groove.exact_area_below(height)
-      == groove.exact_width(height) + groove.exact_width(height + 1) by {
+      == groove.exact_width(groove.just_above(height)) + groove.exact_width(height + 1) by {
     cases height < groove.thickness
   }
 }

@@ -20,6 +20,16 @@ test "areas match those worked out by hand" {
   expect uneven.area_between(10_000, 12_000) == 30_000_000
 }
 
+test "an overlap widens the weld above the surface, and nowhere else" {
+  lapped = Groove { ..uneven, overlap: 1_500 }
+  height = each(0, 6_000, 10_000)
+  expect lapped.walls_at(height) == uneven.walls_at(height)
+  expect lapped.area_below(height) == uneven.area_below(height)
+
+  expect lapped.walls_at(each(10_001, 12_000)) == Span { left: -7_000, right: 11_000 }
+  expect lapped.area_between(10_000, 12_000) == 36_000_000
+}
+
 test "a thin slice's area is its width times its height" (groove: Groove, top: Height) {
   if top == 0 { return }
 
@@ -38,4 +48,5 @@ test "the largest groove's area fits" {
   }
 
   expect largest.area_below(2_000_000) == 20_000_000_000_000
+  expect Groove { ..largest, overlap: 1_000_000 }.area_below(2_000_000) == 22_000_000_000_000
 }

@@ -1,7 +1,7 @@
 // Draws the groove's cross-sections, with their beads.
 import markup
 import ./beads { Fill, lanes }
-import ./groove { Groove, Height }
+import ./groove { Groove, Height, Span }
 import ./plan { Plan }
 import ./process { Process }
 import ./svg { Panel, Point, margin, page_width }
@@ -41,7 +41,15 @@ fn Frame.point(self, offset: Int, height: Int) -> Point {
 fn outlines(frame: Frame, groove: Groove, fill: Fill) -> List<List<Point>> {
   bends: List<Height> = [groove.root_face, groove.thickness]
   heights = [fill.bottom] + bends.filter(bend => fill.bottom < bend < fill.top) + [fill.top]
-  rows = heights.map(height => (height, lanes(groove, height, fill.count)))
+  var rows = List<(Height, List<Span>)>()
+  for height in heights {
+    rows.push((height, lanes(groove, height, fill.count)))
+
+    // At the surface, a cap runs out sideways onto the plates.
+    if groove.overlap > 0 and height == groove.thickness and height < fill.top {
+      rows.push((height, lanes(groove, groove.just_above(height), fill.count)))
+    }
+  }
 
   List.filled_by(fill.count, bead => {
     up = rows.map(((height, row)) => frame.point(row[bead].left, height))

@@ -41,6 +41,27 @@ test "each bead is drawn with the area that the plan gives it" (seed: u64) {
   }
 }
 
+test "a cap lies on the plates, whether it starts in the groove or at the surface" {
+  groove = Groove { thickness: 10, root_face: 0, gap: 8, left_slope: 0, right_slope: 0, overlap: 2 }
+  frame = Frame { x: 0.0, y: 0.0, scale: 1.0 }
+  on_left_plate: List<Point> = [
+    (-4.0, -10.0),
+    (-6.0, -10.0),
+    (-6.0, -13.0),
+    (0.0, -13.0),
+    (0.0, -10.0),
+    (0.0, -10.0),
+  ]
+
+  expect outlines(frame, groove, Fill { bottom: 10, top: 13, count: 2 })[0] == on_left_plate
+  expect outlines(frame, groove, Fill { bottom: 9, top: 13, count: 2 })[0]
+    == [(-4.0, -9.0)] + on_left_plate + [(0.0, -9.0)]
+
+  // The layer under it stops at the groove's edges.
+  expect outlines(frame, groove, Fill { bottom: 7, top: 10, count: 1 })
+    == [[(-4.0, -7.0), (-4.0, -10.0), (4.0, -10.0), (4.0, -7.0)]]
+}
+
 test "the shades span the range of areas" {
   expect shade(16_000_000, arc_process) == 0 and shade(22_000_000, arc_process) == 4
   expect shade(16_000_000, Process { ..arc_process, max_area: 16_000_000 }) == 0
