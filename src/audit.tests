@@ -36,7 +36,8 @@ fn is_between(value: F64, low: F64, high: F64, slack: F64 = float_error) -> Bool
 // Returns how far a wall is from the middle of the gap. README.md says how its slope is rounded.
 fn wall(gap: F64, bevel: F64, height: F64, recipe: Recipe) -> F64 {
   rise = max(min(height, recipe.thickness) - recipe.root_face, 0.0)
-  gap / 2.0 + rise * (bevel.to_radians().tan() * 1e5).round() / 1e5
+  on_plate = if height > recipe.thickness { recipe.cap_overlap } else { 0.0 }
+  gap / 2.0 + on_plate + rise * (bevel.to_radians().tan() * 1e5).round() / 1e5
 }
 
 pub fn Bead.left_wall(self, height: F64, recipe: Recipe) -> F64 {
@@ -80,6 +81,12 @@ fn check_layer(beads: [Bead], layers: Int, recipe: Recipe) {
   }
 
   count = F64(beads.size)
+  if recipe.cap_overlap > 0.0 {
+    mouth = first.right_wall(recipe.thickness, recipe) - first.left_wall(recipe.thickness, recipe)
+    expect (first.top_mm > recipe.thickness) == (first.layer == layers)
+    expect first.layer < layers or count * recipe.cap_overlap <= mouth + float_error
+  }
+
   area = first.layer_area(recipe) / count
   (least, most) = recipe.areas_in(first.layer, layers)
   expect is_between(area, least, most, area_unit)
@@ -161,8 +168,9 @@ pub fn heading(recipe: Recipe) -> List<Text> {
     lines.push("Root pass {least} to {most} mm², {thinnest} to {thickest} mm thick")
   }
 
-  if recipe.cap_areas is some((least, most)) {
-    lines.push("Cap beads {least} to {most} mm², overlap 0 mm")
+  if recipe.cap_areas is not none or recipe.cap_overlap > 0.0 {
+    (least, most) = recipe.cap_areas else (recipe.min_area, recipe.max_area)
+    lines.push("Cap beads {least} to {most} mm², overlap {recipe.cap_overlap} mm")
   }
 
   lines

@@ -26,7 +26,7 @@ pub data Stuck { station: Size }
 
 fn ideal_count(site: Site, window: Window, process: Process) -> Int {
   count = site.groove.area_between(site.bottom, window.aim) / process.areas(site.role).middle_area()
-  if site.role.most_beads() is some(most) { min(count, most) } else { count }
+  if site.role.most_beads(site.groove) is some(most) { min(count, most) } else { count }
 }
 
 // Returns the fewest and the most beads that are worth trying. Every station's ideal count is

@@ -55,7 +55,13 @@ fn Bead.offset(self, share: F64, height: F64, recipe: Recipe) -> F64 {
 // Returns a bead's corners, up its left side and down its right.
 fn Bead.outline(self, recipe: Recipe) -> List<Point> {
   bends = [recipe.root_face, recipe.thickness].filter(bend => @bottom_mm < bend < @top_mm)
-  heights = [@bottom_mm] + bends + [@top_mm]
+  var heights: List<F64> = [@bottom_mm] + bends
+  if recipe.cap_overlap > 0.0 and @top_mm > recipe.thickness {
+    heights.push(recipe.thickness + 1e-6)
+  }
+
+  heights.push(@top_mm)
+
   (left, right) = (F64(@bead - 1) / F64(@beads_in_layer), F64(@bead) / F64(@beads_in_layer))
   heights.map(height => (@offset(left, height, recipe), height))
     + heights.reversed().map(height => (@offset(right, height, recipe), height))

@@ -36,10 +36,15 @@ pub fn Footholds.new(groove: Groove, process: Process) -> Footholds {
   Footholds { bands, start }
 }
 
+// Returns how high a layer may come if it isn't the cap.
+fn highest_under_cap(groove: Groove, process: Process) -> Height {
+  if groove.overlap > 0 { groove.thickness } else { groove.thickness + process.max_reinforcement }
+}
+
 // Returns the heights at which a root bead can end, whatever goes on top, or none if it can't fit.
 pub fn root_tops(groove: Groove, pass: RootPass, process: Process) -> Band? {
   low = max(pass.min_layer, groove.root_face)
-  high = min(pass.max_layer, groove.thickness + process.max_reinforcement)
+  high = min(pass.max_layer, highest_under_cap(groove, process))
   if low > high { return none }
 
   lowest = first_height_holding(groove, low, high, pass.areas.min_area)
@@ -65,17 +70,23 @@ pub fn Footholds.within(self, window: Window, layers: Size) -> List<Band> {
 
 // Returns the heights from which one layer of whole beads can end in `tops`.
 fn bottoms_under(tops: Band, groove: Groove, role: Role, process: Process) -> List<Band> {
-  (lowest, highest) = (max(tops.low - process.max_layer, 0), tops.high - process.min_layer)
+  lowest = max(tops.low - process.max_layer, 0)
+  highest = min(tops.high - process.min_layer, highest_under_cap(groove, process))
   if lowest > highest { return [] }
 
-  possible = AreaRange {
+  areas = process.areas(role)
+  var possible = AreaRange {
     least: groove.area_between(highest, tops.low),
     most: groove.area_between(lowest, tops.high),
   }
 
+  if role.most_beads(groove) is some(most) {
+    possible.most = min(possible.most, most * areas.max_area)
+  }
+
   // A groove never narrows toward its top. So a layer of a given thickness is larger if it starts
   // higher up, and one with a given top is smaller. Each test below thus changes its answer once.
-  process.areas(role).whole_bead_areas(possible).filter_map(allowed => {
+  areas.whole_bead_areas(possible).filter_map(allowed => {
     low = lowest + (highest + 1 - lowest).partition_point(rise => {
       bottom = lowest + rise
       thickest = bottom + process.max_layer

@@ -77,7 +77,7 @@ pub fn Groove.walls_at(self, height: Height) -> Span {
 
 // Returns the height whose walls are those at the bottom of the micrometer above `height`. That's
 // the same height, except at the plate's surface, where the walls jump out by the overlap.
-pub fn Groove.just_above(self, height: Height) -> Height {
+pub spec fn Groove.just_above(self, height: Height) -> Height {
   if height == @thickness { height + 1 } else { height }
 }
 

@@ -22,7 +22,7 @@ pub fn Site.top_for(self, process: Process, count: Count) -> Height? {
 // Returns a top that suits both counts, so that the layer can change from one to the other here
 // without a step in its surface.
 pub fn Site.flush_top(self, process: Process, before: Count, after: Count) -> Height? {
-  if @role.most_beads() is some(most) and after > most { return none }
+  if @role.most_beads(@groove) is some(most) and after > most { return none }
 
   allowed = process.areas(@role).layer_areas(before, after)
   if @footholds is some(bands) { return @top_on(bands, allowed) }
@@ -35,7 +35,8 @@ pub fn Site.flush_top(self, process: Process, before: Count, after: Count) -> He
   least_left = @groove.area_between(top, @groove.thickness + process.cap_height)
   most_left = @groove.area_between(top, @groove.thickness + process.max_reinforcement)
   above = process.areas_of_top(@layers_above)
-  beads_left = most_left / above.min_area
+  var beads_left = most_left / above.min_area
+  if @most_beads_above() is some(most) { beads_left = min(beads_left, most) }
   if beads_left >= max(least_left.ceil_div(above.max_area), @layers_above) { return top }
 
   fewer = max(beads_left, @layers_above)
@@ -43,6 +44,11 @@ pub fn Site.flush_top(self, process: Process, before: Count, after: Count) -> He
     (some(one), some(other)) => if (one - top).abs() <= (other - top).abs() { one } else { other }
     (one, other) => one else other
   }
+}
+
+// Returns the most beads that may go on top of this layer, if there's a limit.
+fn Site.most_beads_above(self) -> Int? {
+  if @layers_above == 1 { Role.cap.most_beads(@groove) } else { none }
 }
 
 // Returns the top nearest to the aim that gives the layer an allowed area, and is in one of
@@ -54,6 +60,8 @@ fn Site.top_on(self, bands: [Band], allowed: AreaRange) -> Height? {
 
 // Returns a top that gives the layer an allowed area, and leaves room for just `beads` above it.
 fn Site.top_leaving(self, beads: Int, allowed: AreaRange, process: Process) -> Height? {
+  if @most_beads_above() is some(most) and beads > most { return none }
+
   to_cap = @groove.area_between(@bottom, @groove.thickness + process.cap_height)
   to_ceiling = @groove.area_between(@bottom, @groove.thickness + process.max_reinforcement)
   above = process.areas_of_top(@layers_above)
@@ -76,8 +84,13 @@ pub spec fn is_in_range(groove: Groove, fill: Fill, areas: BeadRange) -> Bool {
 }
 
 // Says that a layer with this role may have this many beads.
-pub spec fn may_have(role: Role, count: Int) -> Bool {
-  if role is :root(_) { count == 1 }
+pub spec fn may_have(groove: Groove, role: Role, count: Int) -> Bool {
+  mouth = groove.walls_at(groove.thickness)
+  match role {
+    :root(_) => count == 1
+    :fill => true
+    :cap => count * groove.overlap <= mouth.right - mouth.left
+  }
 }
 
 // Lays a layer with these counts, or returns none if they don't fit at some station.
@@ -89,7 +102,7 @@ pub fn Layer.lay(sites: [Site], counts: [Count], process: Process) -> Layer? {
         and fill.bottom == sites[index].bottom
         and sites[index].window.low <= fill.top <= sites[index].window.high
         and is_in_range(sites[index].groove, fill, process.areas(sites[index].role))
-        and may_have(sites[index].role, fill.count)
+        and may_have(sites[index].groove, sites[index].role, fill.count)
     }
   }
 

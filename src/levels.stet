@@ -4,10 +4,24 @@ import ./groove { Groove, Height }
 import ./process { Process, Role }
 
 // Says that this many layers of an allowed thickness, laid on `bottom`, can end between the cap
-// height and the allowed reinforcement.
+// height and the allowed reinforcement. With an overlap, the last of them has to start at or below
+// the surface.
 pub spec fn can_end_in_cap(groove: Groove, bottom: Int, layers: Int, process: Process) -> Bool {
   bottom + layers * process.max_layer >= groove.thickness + process.cap_height
     and bottom + layers * process.min_layer <= groove.thickness + process.max_reinforcement
+    and if groove.overlap > 0 and layers > 0 {
+      bottom + (layers - 1) * process.min_layer <= groove.thickness
+        and process.cap_height <= process.max_layer
+    }
+}
+
+// Returns the highest bottom from which `layers` more can end in the cap, or none if none can.
+fn highest_bottom(groove: Groove, layers: Size, process: Process) -> Int? {
+  highest = groove.thickness + process.max_reinforcement - layers * process.min_layer
+  if groove.overlap == 0 or layers == 0 { return highest }
+  if process.cap_height > process.max_layer { return none }
+
+  min(highest, groove.thickness - (layers - 1) * process.min_layer)
 }
 
 // Says that a layer with this role may go from `bottom` to `top`, whatever its beads are.
@@ -52,7 +66,8 @@ pub fn layer_counts(groove: Groove, process: Process) -> List<Int> {
 
   cap = groove.thickness + process.cap_height
   fewest = max((cap - highest).ceil_div(process.max_layer), 1)
-  most = (groove.thickness + process.max_reinforcement - lowest) / process.min_layer
+  last_bottom = highest_bottom(groove, 1, process) else return []
+  most = (last_bottom + process.min_layer - lowest) / process.min_layer
 
   var counts = List<Int>()
   for count in fewest..=most { counts.push(root_layers + count) }
@@ -72,9 +87,15 @@ pub fn level(
   cap = average.thickness + process.cap_height
   if layers_above == 0 or bottom >= cap { return cap }
 
-  even = bottom + (cap - bottom) / (layers_above + 1)
+  // With an overlap, the layers under the cap only have the height up to the surface to share.
+  var share = (cap - bottom) / (layers_above + 1)
+  if average.overlap > 0 {
+    share = min(share, (average.thickness - bottom) / layers_above)
+  }
+
   middle = process.areas(role).middle_area()
-  count = role.most_beads() else max((average.area_between(bottom, even) + middle / 2) / middle, 1)
+  even_count = max((average.area_between(bottom, bottom + share) + middle / 2) / middle, 1)
+  count = if role is :root(_) { 1 } else { even_count }
   first_height_holding(average, bottom, cap, average.area_below(bottom) + count * middle)
 }
 
@@ -104,9 +125,8 @@ pub fn window(
   }
 
   cap = groove.thickness + process.cap_height
-  ceiling = groove.thickness + process.max_reinforcement
   low = max(lowest, cap - layers_above * process.max_layer)
-  high = min(highest, ceiling - layers_above * process.min_layer)
+  high = min(highest, try highest_bottom(groove, layers_above, process))
   if low > high { return none }
 
   Window { low, aim: level.clamp(low, high), high }

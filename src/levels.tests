@@ -48,3 +48,15 @@ test "a root pass aims for one mid-sized bead, and has to reach the top of the r
   expect window(plate(10_000), 0, 2_000, :root(root_pass), 3, arc_process)
     == Window { low: 2_500, aim: 2_500, high: 3_500 }
 }
+
+test "with an overlap, the layers under the cap share the height up to the surface" {
+  lapped = Groove { ..plate(10_000), gap: 19_000, overlap: 1_000 }
+  tall_cap = Process { ..arc_process, cap_height: 6_000, max_reinforcement: 9_000 }
+  expect layer_counts(lapped, tall_cap) == [5, 6, 4, 7, 3]
+  expect level(lapped, 0, :fill, 3, tall_cap) == 3_000
+  expect window(lapped, 6_000, 11_000, :fill, 1, tall_cap)
+    == Window { low: 9_500, aim: 10_000, high: 10_000 }
+
+  // No cap is thick enough to reach its height from the surface.
+  expect layer_counts(lapped, Process { ..tall_cap, cap_height: 6_501 }).is_empty()
+}

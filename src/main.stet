@@ -63,7 +63,7 @@ fn main() -> u8 {
 
   options = cli.read<Options>("groovefill") catch e { return cli.report(e) }
   planned = Plan.new(seam.generate(options.joint(), options.seed), options.process()) catch e {
-    reason = report.explain(e, options.process())
+    reason = report.explain(e, options.joint(), options.process())
     return io.report(1, "groovefill: found no plan: {system.unquoted_line(reason)}")
   }
 

@@ -111,6 +111,9 @@ test "joints of unusual shapes have plans that keep the rules" with scenarios {
     Recipe { cap_height: 0.0, max_reinforcement: 0.0 },
     Recipe { cap_height: 9.0, max_reinforcement: 9.5 },
 
+    // An overlap where the root face ends at the surface, so that the walls bend twice there.
+    Recipe { thickness: 12.0, root_face: 12.0, gap: 9.0, gap_wander: 4.0, cap_overlap: 1.0 },
+
     // A single pass, and a seam that ends between two multiples of the spacing.
     Recipe { thickness: 2.0, gap: 5.0, gap_wander: 0.5, length: 130.5 },
   )
@@ -204,6 +207,31 @@ test "a refusal says root pass just if no root bead fits at its place" with scen
   })
 }
 
+test "the cap's count times the overlap may be the mouth's width, but no more" with scenarios {
+  // The mouth is 6 mm wide, and the cap needs two beads.
+  recipe =
+    "{square} --min-area 30 --max-area 31 --cap-min-area 10 --cap-max-area 16 --csv beads.csv"
+  with_tool(() => {
+    refused = run_command("{recipe} --cap-overlap 3.001")
+    expect refused.exit_code == 1 and refused.stderr.contains(" at 0 mm along the seam")
+
+    expect run_command("{recipe} --cap-overlap 3").exit_code == 0
+
+    // The cap starts just at the surface, so only its top corners include the overlap.
+    expect (read_file("beads.csv") else "").lines()[2..4] == [
+      "0,0.000,6.000,0.00,0.00,2,2,1,10.00,5.000,-3.000,0.000,6.667,-6.000,0.000",
+      "0,0.000,6.000,0.00,0.00,2,2,2,10.00,5.000,0.000,3.000,6.667,0.000,6.000",
+    ]
+  })
+}
+
+test "an overlap of 0 changes nothing, even if the cap has no height" with scenarios {
+  with_tool(() => {
+    plain = run_command("--cap-height 0")
+    expect plain.exit_code == 0 and run_command("--cap-height 0 --cap-overlap 0") == plain
+  })
+}
+
 test "the audit meets breakpoints of both kinds" with scenarios {
   with_tool(() => {
     expect run_audited(narrow_gap).stdout.contains(" flush\n")
@@ -259,14 +287,23 @@ fn AnyRecipe.recipe(self) -> Recipe {
 }
 
 // The settings that a procedure may add to a recipe, given in the same way.
-data AnyProcedure { root: ((Areas, Areas), Heights, Heights)?, cap_areas: (Areas, Areas)? }
+data AnyProcedure {
+  root: ((Areas, Areas), Heights, Heights)?,
+  cap_areas: (Areas, Areas)?,
+  cap_overlap: Heights,
+}
 
 fn area_range(steps: (Areas, Areas)) -> (F64, F64) {
   (F64(300 + steps.0) / 100.0, F64(300 + steps.0 + steps.1) / 100.0)
 }
 
 fn AnyProcedure.added_to(self, recipe: Recipe) -> Recipe {
-  capped = Recipe { ..recipe, cap_areas: @cap_areas.map(steps => area_range(steps)) }
+  capped = Recipe {
+    ..recipe,
+    cap_areas: @cap_areas.map(steps => area_range(steps)),
+    cap_overlap: if recipe.cap_height > 0.0 { F64(@cap_overlap) / 1_000.0 } else { 0.0 },
+  }
+
   (areas, least_layer, layer_spread) = @root else return capped
   Recipe {
     ..capped,
@@ -458,6 +495,9 @@ const bad_procedures: List<(Text, Text)> = [
   ("--root-min-area 6 --root-max-area 9 --root-min-layer 0", "--root-min-layer: must be above 0"),
   ("--root-min-area 6 --root-max-area 9 --root-min-layer 7", "is above --root-max-layer"),
   ("--root-min-area 6 --root-max-area 9 --root-max-layer 1", "--root-min-layer is above"),
+  ("--cap-overlap 1 --cap-height 0", "--cap-overlap needs a --cap-height above 0"),
+  ("--cap-overlap -1", "--cap-overlap: must be from 0 to 1000"),
+  ("--cap-overlap 1000.001", "--cap-overlap: must be from 0 to 1000"),
   ("--cap-min-area 12", "--cap-min-area needs --cap-max-area"),
   ("--cap-max-area 12", "--cap-max-area needs --cap-min-area"),
   ("--cap-min-area 13 --cap-max-area 12", "--cap-min-area is above --cap-max-area"),

@@ -18,6 +18,7 @@ pub fn is_root_top(groove: Groove, top: Int, process: Process) -> Bool {
   pass = process.root else return false
   pass.min_layer <= top <= pass.max_layer
     and groove.root_face <= top <= groove.thickness + process.max_reinforcement
+    and (groove.overlap == 0 or top <= groove.thickness)
     and pass.areas.min_area <= groove.area_below(top) <= pass.areas.max_area
 }
 
@@ -28,6 +29,7 @@ pub fn possible_layer_counts(groove: Groove, process: Process) -> u64 {
 
   fill = BeadRange { min_area: process.min_area, max_area: process.max_area }
   cap = process.cap_areas else fill
+  mouth = groove.walls_at(groove.thickness).width()
 
   // `ways` has the numbers of layers that can reach each height, before the cap goes on.
   var ways = List.filled(highest + 1, u64(0)), to_cap = u64(0)
@@ -35,11 +37,14 @@ pub fn possible_layer_counts(groove: Groove, process: Process) -> u64 {
   for top in 1..=highest {
     if is_root_top(groove, top * step, process) { ways[top] = 2 }
 
+    can_be_fill = groove.overlap == 0 or top * step <= groove.thickness
     can_be_cap = top * step >= groove.thickness + process.cap_height
     for bottom in max(top - process.max_layer / step, 0)..=top - process.min_layer.ceil_div(step) {
       area = areas[top] - areas[bottom]
-      if fewest_beads(area, fill) is not none { ways[top] |= ways[bottom] << 1 }
-      if can_be_cap and fewest_beads(area, cap) is not none { to_cap |= ways[bottom] << 1 }
+      if can_be_fill and fewest_beads(area, fill) is not none { ways[top] |= ways[bottom] << 1 }
+      if can_be_cap and fewest_beads(area, cap) is some(beads) and beads * groove.overlap <= mouth {
+        to_cap |= ways[bottom] << 1
+      }
     }
   }
 

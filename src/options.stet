@@ -35,6 +35,7 @@ pub data Options {
   root_max_layer: Depth?,  // the thickest that a root pass may be (--max-layer by default)
   cap_min_area: BeadArea?,  // the smallest bead in the final layer, if it has its own range
   cap_max_area: BeadArea?,  // the largest bead in the final layer
+  cap_overlap: Across = 0,  // how far the cap spreads onto each plate
   csv: cli.File?,  // also save every bead at every station here
   svg: cli.File?,  // also save a drawing here
   all_sections: Bool,  // draw every station's cross-section, not just the key ones
@@ -59,7 +60,8 @@ pub data Options {
     "--root-min-layer is above --root-max-layer (they default to --min-layer and --max-layer)",
     cap_min_area is none or cap_max_area is not none, "--cap-min-area needs --cap-max-area",
     cap_max_area is none or cap_min_area is not none, "--cap-max-area needs --cap-min-area",
-    is_in_order(cap_min_area, cap_max_area), "--cap-min-area is above --cap-max-area"
+    is_in_order(cap_min_area, cap_max_area), "--cap-min-area is above --cap-max-area",
+    cap_overlap == 0 or cap_height > 0, "--cap-overlap needs a --cap-height above 0"
 
 fn is_in_order(least: BeadArea?, most: BeadArea?) -> Bool {
   (some(low), some(high)) = (least, most) else return true
@@ -89,6 +91,7 @@ pub Options is cli.Cli {
   root_max_layer as "--root-max-layer MM"
   cap_min_area as "--cap-min-area MM2"
   cap_max_area as "--cap-max-area MM2"
+  cap_overlap as "--cap-overlap MM"
 }
 
 pub fn Options.joint(self) -> Joint {
@@ -102,6 +105,7 @@ pub fn Options.joint(self) -> Joint {
     gap_wander: @gap_wander.units,
     bevel: @bevel.units,
     bevel_wander: @bevel_wander.units,
+    cap_overlap: @cap_overlap.units,
   }
 }
 

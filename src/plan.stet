@@ -29,7 +29,8 @@ pub type Plan {
   }
 
 // Says that the layer runs the whole seam. At each station its beads and its height are what its
-// role allows, and it doesn't go past the allowed reinforcement.
+// role allows, and it doesn't go past the allowed reinforcement. With an overlap, only the cap
+// goes above the surface.
 pub spec fn keeps_to_process(
   layer: Layer,
   role: Role,
@@ -38,9 +39,12 @@ pub spec fn keeps_to_process(
 ) -> Bool {
   layer.fills.size == stations.size and every index, fill in layer.fills {
     is_in_range(stations[index].groove, fill, process.areas(role))
-      and may_have(role, fill.count)
+      and may_have(stations[index].groove, role, fill.count)
       and may_span(stations[index].groove, role, fill.bottom, fill.top, process)
       and fill.top <= stations[index].groove.thickness + process.max_reinforcement
+      and if stations[index].groove.overlap > 0 and role is not :cap {
+        fill.top <= stations[index].groove.thickness
+      }
   }
 }
 
@@ -187,6 +191,9 @@ fn sites_on(
       and may_span(site.groove, role, site.bottom, site.window.high, process)
       and site.window.high <= site.groove.thickness + process.max_reinforcement
       and (layers_above > 0 or site.window.low >= site.groove.thickness + process.cap_height)
+      and (layers_above == 0
+        or site.groove.overlap == 0
+        or site.window.high <= site.groove.thickness)
   }
 
   average_bottom = bottoms.sum() / bottoms.size

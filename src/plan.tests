@@ -116,7 +116,11 @@ fn tight_procedure(edit rng: random.Rng) -> (Seam, Process) {
   (generated, plain) = tight_recipe(edit rng)
   cap_areas: BeadRange? = if rng.below(2) == 0 { tight_range(edit rng, 4) } else { none }
   root: RootPass? = if rng.below(2) == 0 { tight_root(edit rng) } else { none }
-  (generated, Process { ..plain, root, cap_areas })
+  cap_overlap = if plain.cap_height > 0 { rng.below(2) * 500 * rng.below(10) } else { 0 }
+  (
+    seam.generate(Joint { ..generated.joint, cap_overlap }, generated.seed),
+    Process { ..plain, root, cap_areas },
+  )
 }
 
 // Returns twenty recipes that only have the plain options, and twenty that may have any.

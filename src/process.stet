@@ -1,7 +1,7 @@
 // What the welding process can do, and how the weld has to be finished.
 import ./beads { Count }
 import ./fit { AreaRange }
-import ./groove { Length }
+import ./groove { Groove, Length }
 
 pub type BeadArea = Int where 10_000 <= it <= 100_000_000_000
 pub type LayerThickness = Length where it >= 1
@@ -16,9 +16,15 @@ pub data RootPass { areas: BeadRange, min_layer: LayerThickness, max_layer: Laye
 // A layer's part in the weld, which decides the limits that it keeps to.
 pub type Role = root(RootPass) | fill | cap
 
-// Returns the most beads that a layer may have, if there's a limit.
-pub fn Role.most_beads(self) -> Int? {
-  if self is :root(_) { 1 } else { none }
+// Returns the most beads that a layer may have here, if there's a limit.
+pub fn Role.most_beads(self, groove: Groove) -> Int? {
+  match self {
+    :root(_) => 1
+
+    // With more, the part of an outer bead that's on the plate would come away from the rest.
+    :cap if groove.overlap > 0 => groove.walls_at(groove.thickness).width() / groove.overlap
+    else => none
+  }
 }
 
 pub data Process {

@@ -24,6 +24,7 @@ pub data Recipe {
   root_min_layer: F64? = none,
   root_max_layer: F64? = none,
   cap_areas: (F64, F64)? = none,
+  cap_overlap: F64 = 0.0,
 }
 
 pub fn Recipe.arguments(self) -> Text {
@@ -43,6 +44,7 @@ pub fn Recipe.arguments(self) -> Text {
     words.add(" --cap-min-area {least} --cap-max-area {most}")
   }
 
+  if @cap_overlap > 0.0 { words.add(" --cap-overlap {@cap_overlap}") }
   words
 }
 

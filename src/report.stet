@@ -2,7 +2,7 @@
 import unicode
 import ./plan { NoPlan, Plan }
 import ./process { BeadRange, Process }
-import ./seam { Seam }
+import ./seam { Joint, Seam }
 import ./units { degrees, mm, short_degrees, short_mm, short_square_mm, square_mm }
 
 fn describe_joint(seam: Seam) -> Text {
@@ -26,7 +26,7 @@ fn describe_process(process: Process) -> Text {
 
 // Returns the lines that give the recipe, above the tables and the drawing.
 pub fn heading(plan: Plan) -> List<Text> {
-  process = plan.process
+  (process, overlap) = (plan.process, plan.seam.joint.cap_overlap)
   var lines: List<Text> = [describe_joint(plan.seam), describe_process(process)]
   if process.root is some(pass) {
     lines.push(
@@ -35,8 +35,8 @@ pub fn heading(plan: Plan) -> List<Text> {
     )
   }
 
-  if process.cap_areas is not none {
-    lines.push("Cap beads {describe_areas(process.areas(:cap))}, overlap 0 mm")
+  if process.cap_areas is not none or overlap > 0 {
+    lines.push("Cap beads {describe_areas(process.areas(:cap))}, overlap {short_mm(overlap)} mm")
   }
 
   lines
@@ -112,9 +112,18 @@ pub fn text(plan: Plan) -> Text {
 }
 
 // Says why there's no plan, and what to change.
-pub fn explain(failure: NoPlan, process: Process) -> Text {
-  widen = "Try a wider range of areas, smaller beads or a wider range of layer thickness"
+pub fn explain(failure: NoPlan, joint: Joint, process: Process) -> Text {
+  widen = if joint.cap_overlap > 0 {
+    "Try a wider range of areas, a smaller --cap-overlap or a wider range of layer thickness"
+  } else {
+    "Try a wider range of areas, smaller beads or a wider range of layer thickness"
+  }
+
   match failure {
+    :layers_miss_cap if joint.cap_overlap > 0 =>
+      "no whole number of layers ends between --cap-height and --max-reinforcement with only the "
+        + "cap above the plate, as --cap-overlap needs, at 0 mm along the seam or anywhere else. "
+        + "Widen the range from --min-layer to --max-layer"
     :layers_miss_cap =>
       "no whole number of layers ends between --cap-height and --max-reinforcement. "
         + "Widen the range from --min-layer to --max-layer"

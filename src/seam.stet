@@ -20,6 +20,7 @@ pub data Joint {
   gap_wander: Length,
   bevel: Angle,
   bevel_wander: Angle,
+  cap_overlap: Length = 0,  // How far the cap spreads onto each plate.
 }
   where root_face <= thickness,
     gap_wander <= gap,
@@ -49,6 +50,7 @@ pub type Seam {
   claim every station in @stations {
     station.groove.thickness == @joint.thickness
       and station.groove.root_face == @joint.root_face
+      and station.groove.overlap == @joint.cap_overlap
       and station.groove.left_slope == slope_of(station.left_bevel)
       and station.groove.right_slope == slope_of(station.right_bevel)
   }
@@ -102,6 +104,7 @@ pub fn generate(joint: Joint, seed: u64) -> Seam uses nothing {
       gap: joint.gap + gap.offset(position, joint.gap_wander),
       left_slope: slope_of(left_bevel),
       right_slope: slope_of(right_bevel),
+      overlap: joint.cap_overlap,
     }
 
     Station { position, left_bevel, right_bevel, groove }

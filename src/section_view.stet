@@ -1,7 +1,7 @@
 // Draws the groove's cross-sections, with their beads.
 import markup
 import ./beads { Fill, lanes }
-import ./groove { Groove, Height, Span }
+import ./groove { Groove, Height }
 import ./plan { Plan }
 import ./process { Process }
 import ./svg { Panel, Point, margin, page_width }
@@ -40,16 +40,13 @@ fn Frame.point(self, offset: Int, height: Int) -> Point {
 // Returns the outline of each bead in a layer. Its sides bend where the walls do.
 fn outlines(frame: Frame, groove: Groove, fill: Fill) -> List<List<Point>> {
   bends: List<Height> = [groove.root_face, groove.thickness]
-  heights = [fill.bottom] + bends.filter(bend => fill.bottom < bend < fill.top) + [fill.top]
-  var rows = List<(Height, List<Span>)>()
-  for height in heights {
-    rows.push((height, lanes(groove, height, fill.count)))
+  heights = [fill.bottom] + bends.filter(bend => fill.bottom < bend < fill.top)
+  var rows = heights.map(height => (height, lanes(groove, height, fill.count)))
 
-    // At the surface, a cap runs out sideways onto the plates.
-    if groove.overlap > 0 and height == groove.thickness and height < fill.top {
-      rows.push((height, lanes(groove, groove.just_above(height), fill.count)))
-    }
-  }
+  // At the surface, a cap runs out sideways onto the plates, and its edges go straight up.
+  at_top = lanes(groove, fill.top, fill.count)
+  if groove.overlap > 0 and fill.top > groove.thickness { rows.push((groove.thickness, at_top)) }
+  rows.push((fill.top, at_top))
 
   List.filled_by(fill.count, bead => {
     up = rows.map(((height, row)) => frame.point(row[bead].left, height))
