@@ -26,6 +26,8 @@ fn highest_bottom(groove: Groove, layers: Size, process: Process) -> Int? {
 
 // Says that a layer with this role may go from `bottom` to `top`, whatever its beads are.
 pub spec fn may_span(groove: Groove, role: Role, bottom: Int, top: Int, process: Process) -> Bool {
+  if groove.overlap > 0 and bottom > groove.thickness { return false }
+
   match role {
     :root(pass) => pass.min_layer <= top - bottom <= pass.max_layer and top >= groove.root_face
     :fill | :cap => process.min_layer <= top - bottom <= process.max_layer
@@ -118,6 +120,8 @@ pub fn window(
       == (may_span(groove, role, bottom, top, process)
         and can_end_in_cap(groove, top, layers_above, process))
   }
+
+  if groove.overlap > 0 and bottom > groove.thickness { return none }
 
   (lowest, highest) = match role {
     :root(pass) => (max(bottom + pass.min_layer, groove.root_face), bottom + pass.max_layer)
