@@ -45,6 +45,8 @@ None.
   whatever would go on top. A bead doesn't fit if it would pass the allowed reinforcement, or with
   an overlap the plate's surface.
 - The SVG shades all beads on one scale, from the least area that any layer allows to the most.
+- With an overlap, the layers under the cap aim high enough that the cap needs no more beads at any
+  station than the narrowest mouth allows.
 - The cap aims for the cap height, and is only higher where its area or its thickness needs that.
 - Sizes across the joint are at most 1000 mm, bevels at most 80° and beads at most 100,000 mm², so
   that the arithmetic is exact. There's no limit on the number of stations or beads, but a layer of

@@ -6,7 +6,7 @@
 import random
 import ./model
 import ./plan { Plan }
-import ./process { Process }
+import ./process { BeadRange, Process, RootPass }
 import ./samples
 import ./seam { Joint }
 
@@ -50,6 +50,26 @@ fn Family.recipe(self, seed: u64) -> (Joint, Process) {
   }
 
   (joint, process)
+}
+
+// Returns the same recipe with a root pass, a range for the cap and an overlap.
+fn Family.procedure(self, seed: u64) -> (Joint, Process) {
+  (joint, process) = @recipe(seed)
+  var rng = random.new(seed + 1_000)
+  root_area = joint.gap * draw(edit rng, (1, 3), 1_000) + 1_000_000
+  cap_area = draw(edit rng, (6, 20), 1_000_000)
+  cap_overlap = if process.cap_height > 0 { draw(edit rng, (0, 3), 1_000) } else { 0 }
+  procedure = Process {
+    ..process,
+    root: RootPass {
+      areas: BeadRange { min_area: root_area, max_area: 2 * root_area },
+      min_layer: 1_500,
+      max_layer: 4_500,
+    },
+    cap_areas: BeadRange { min_area: cap_area, max_area: cap_area * (115 + rng.below(60)) / 100 },
+  }
+
+  (Joint { ..joint, cap_overlap }, procedure)
 }
 
 data Census {
@@ -116,4 +136,24 @@ test "narrow grooves" {
 test "square grooves" {
   expect census(seed => Family.square.recipe(seed))
     == Census { planned: 207, missed: [], layers: 611, breakpoints: 486, steps: 305 }
+}
+
+test "thin plates, with settings for the root and the cap" {
+  expect census(seed => Family.thin.procedure(seed))
+    == Census { planned: 227, missed: [], layers: 626, breakpoints: 66, steps: 29 }
+}
+
+test "thick plates, with settings for the root and the cap" {
+  expect census(seed => Family.thick.procedure(seed))
+    == Census { planned: 237, missed: [], layers: 1_497, breakpoints: 152, steps: 19 }
+}
+
+test "narrow grooves, with settings for the root and the cap" {
+  expect census(seed => Family.narrow.procedure(seed))
+    == Census { planned: 211, missed: [], layers: 1_633, breakpoints: 703, steps: 291 }
+}
+
+test "square grooves, with settings for the root and the cap" {
+  expect census(seed => Family.square.procedure(seed))
+    == Census { planned: 194, missed: [], layers: 560, breakpoints: 285, steps: 158 }
 }

@@ -2,6 +2,7 @@
 import ./fit { Window, first_height_holding }
 import ./groove { Groove, Height }
 import ./process { Process, Role }
+import ./seam { Station }
 
 // Says that this many layers of an allowed thickness, laid on `bottom`, can end between the cap
 // height and the allowed reinforcement. With an overlap, the last of them has to start at or below
@@ -76,6 +77,23 @@ pub fn layer_counts(groove: Groove, process: Process) -> List<Int> {
   counts.sorted_by(count => (count * process.layer - cap).abs())
 }
 
+// Returns the lowest start that lets the cap keep, at every station, to a count that the narrowest
+// mouth allows. From any lower, its count would have to follow the mouth's width, often by steps.
+// It's the surface if no start will do, and 0 if there's no overlap to limit the count.
+pub fn lowest_cap_start(stations: [Station], process: Process) -> Height {
+  beads = stations.filter_map(each => Role.cap.most_beads(each.groove)).min() else return 0
+
+  var start: Height = 0
+  for station in stations {
+    groove = station.groove
+    to_cap = groove.area_below(groove.thickness + process.cap_height)
+    under_cap = to_cap - beads * process.areas(:cap).max_area
+    start = min(first_height_holding(groove, start, groove.thickness, under_cap), groove.thickness)
+  }
+
+  start
+}
+
 // Returns the height that a layer should have all along the seam, if `layers_above` will follow it.
 // It takes an even share of the height that's left, adjusted so that the average groove holds a
 // whole number of mid-sized beads. That leaves the most room for the groove to wander.
@@ -85,20 +103,23 @@ pub fn level(
   role: Role,
   layers_above: Size,
   process: Process,
+  cap_start: Height = 0,
 ) -> Int {
   cap = average.thickness + process.cap_height
   if layers_above == 0 or bottom >= cap { return cap }
 
-  // With an overlap, the layers under the cap only have the height up to the surface to share.
+  // With an overlap, the layers under the cap have to end between `cap_start` and the surface.
   var share = (cap - bottom) / (layers_above + 1)
   if average.overlap > 0 {
-    share = min(share, (average.thickness - bottom) / layers_above)
+    share =
+      share.clamp((cap_start - bottom) / layers_above, (average.thickness - bottom) / layers_above)
   }
 
   middle = process.areas(role).middle_area()
   even_count = max((average.area_between(bottom, bottom + share) + middle / 2) / middle, 1)
   count = if role is :root(_) { 1 } else { even_count }
-  first_height_holding(average, bottom, cap, average.area_below(bottom) + count * middle)
+  top = first_height_holding(average, bottom, cap, average.area_below(bottom) + count * middle)
+  if layers_above == 1 { max(top, cap_start) } else { top }
 }
 
 // Returns the tops that give a layer an allowed thickness, and from which `layers_above` more can

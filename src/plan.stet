@@ -197,7 +197,9 @@ fn sites_on(
   }
 
   average_bottom = bottoms.sum() / bottoms.size
-  level = levels.level(average_groove(stations), average_bottom, role, layers_above, process)
+  cap_start = levels.lowest_cap_start(stations, process)
+  level =
+    levels.level(average_groove(stations), average_bottom, role, layers_above, process, cap_start)
 
   List.filled_by(stations.size, index => {
     (groove, bottom) = (stations[index].groove, bottoms[index])

@@ -40,6 +40,18 @@ test "a thin plate goes from one cap bead to two, though no height suits both" {
   expect cap.breakpoints().all(point => plan.is_step(1, point))
 }
 
+test "the layers under a cap come high enough that the mouth doesn't make its count change" {
+  // A cap that took an even share of the height would need more beads than the mouth allows.
+  joint = Joint { ..samples.joint, thickness: 13_000, cap_overlap: 3_000 }
+  process = Process {
+    ..arc_process,
+    cap_areas: BeadRange { min_area: 8_000_000, max_area: 10_400_000 },
+  }
+
+  plan = plan_for(joint, process)
+  expect plan.layers[plan.layers.size - 1].breakpoints().is_empty()
+}
+
 test "a groove that can't be filled is refused" {
   expect plan_for(Joint { ..square, gap: 0 }, arc_process) fails :unfillable(0)
   expect plan_for(square, Process {
