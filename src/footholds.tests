@@ -1,4 +1,5 @@
-import ./samples { arc_process }
+import ./process { BeadRange }
+import ./samples { arc_process, root_pass }
 
 // The cap is 12.5 to 13.5 mm up. Only two beads fit in a layer, which is then 2.75 to 3.25 mm
 // thick.
@@ -21,6 +22,18 @@ test "a square groove's footholds match those worked out by hand" {
   expect footholds.allow(4) and not footholds.allow(3) and not footholds.allow(5)
 }
 
+test "a root pass has to end on a foothold, and counts as a layer" {
+  // The groove is 8 mm wide, so the root ends 2 to 2.5 mm up, where four more layers can start.
+  root = RootPass { ..root_pass, areas: BeadRange { min_area: 12_000_000, max_area: 20_000_000 } }
+  expect root_tops(square, root, tight) == Band { low: 2_000, high: 2_500 }
+  footholds = Footholds.new(square, Process { ..tight, root })
+  expect footholds.allow(5) and not footholds.allow(4)
+
+  // This one ends between two bands.
+  between = RootPass { ..root, areas: BeadRange { min_area: 20_010_000, max_area: 21_990_000 } }
+  expect not Footholds.new(square, Process { ..tight, root: between }).allow(each(0..7))
+}
+
 test "bands are joined just if no height lies between them" {
   bands = [(12, 20), (0, 9), (1, 2), (10, 10)].map(((low, high)) => Band { low, high })
   expect merged(bands) == [Band { low: 0, high: 10 }, Band { low: 12, high: 20 }]
@@ -38,10 +51,15 @@ fn Footholds.has_one_layer_up(
   groove: Groove,
   process: Process,
 ) -> Bool {
+  if groove.overlap > 0 and bottom > groove.thickness { return false }
+
+  (areas, mouth) =
+    (process.areas(if layers == 1 { :cap } else { :fill }), groove.walls_at(groove.thickness))
   for top in bottom + process.min_layer..=bottom + process.max_layer {
     area = groove.area_between(bottom, top)
-    beads = area / process.min_area
-    if beads >= 1 and area <= beads * process.max_area and @has(layers - 1, top) { return true }
+    beads = max(area.ceil_div(areas.max_area), 1)
+    if layers == 1 and beads * groove.overlap > mouth.width() { continue }
+    if beads * areas.min_area <= area and @has(layers - 1, top) { return true }
   }
 
   false
@@ -52,6 +70,8 @@ type Steps = Int where 0 <= it <= 12
 test "a height is a foothold just if a layer leads from it to another" (
   shape: [Steps; 4],
   limits: [Steps; 5],
+  cap: [Steps; 2]?,
+  overlap: Steps?,
   anywhere: u16,
 ) {
   groove = Groove {
@@ -60,6 +80,7 @@ test "a height is a foothold just if a layer leads from it to another" (
     gap: 1_000 * shape[2],
     left_slope: 500 * shape[3] * shape[3],
     right_slope: 400 * shape[3] * shape[3],
+    overlap: 300 * (overlap else 0),
   }
 
   process = Process {
@@ -70,6 +91,10 @@ test "a height is a foothold just if a layer leads from it to another" (
     max_layer: 3_000 + 300 * limits[3],
     cap_height: 1_000,
     max_reinforcement: 1_000 + 200 * limits[4],
+    cap_areas: cap.map(steps => BeadRange {
+      min_area: 1_000_000 * (4 + steps[0]),
+      max_area: 1_000_000 * (5 + steps[0]) + 500_000 * steps[1],
+    }),
   }
 
   footholds = Footholds.new(groove, process)

@@ -41,6 +41,138 @@ test "the CSV has a row for each bead at each station" with scenarios {
   })
 }
 
+// These grooves don't wander, and their layers are all 3 mm thick, so each has only one plan.
+const fixed_layers =
+  "--length 20 --gap-wander 0 --bevel 45 --bevel-wander 0 --min-layer 3 --max-layer 3"
+
+fn expect_report(arguments: Str, expected: Str) {
+  with_tool(() => {
+    expect run_command(arguments) == CommandResult { stdout: expected }
+  })
+}
+
+test "a root pass has its own range" with scenarios {
+  arguments = "{fixed_layers} --thickness 10 --root-face 2 --gap 2 --min-area 17 --max-area 22 "
+    + "--root-min-area 6 --root-max-area 9"
+  expected = """
+    Seam 1: 20 mm long in 10 mm plate, root face 2 mm, gap 2 ± 0 mm, bevels 45 ± 0°
+    Beads 17 to 22 mm², layers 3 to 3 mm thick (3 preferred), cap 1.5 to 3 mm high
+    Root pass 6 to 9 mm², 3 to 3 mm thick
+
+    Beads per station (L1 is the root layer, and * marks a breakpoint)
+    station   at mm  gap mm  left °  right °  L1   L2   L3   L4   beads  least mm²  most mm²  cap mm
+          0   0.000   2.000   45.00    45.00   1    1    2    3       7       7.00     21.00   2.000
+          1  20.000   2.000   45.00    45.00   1    1    2    3       7       7.00     21.00   2.000
+
+    Breakpoints
+    None: each layer keeps its count.
+
+    """
+  expect_report(arguments, expected)
+}
+
+test "a cap has its own range and an overlap" with scenarios {
+  arguments = "{fixed_layers} --thickness 10 --root-face 2 --gap 2 --min-area 17 --max-area 22 "
+    + "--root-min-area 6 --root-max-area 9 --cap-min-area 11 --cap-max-area 13 "
+    + "--cap-overlap 1.5"
+  expected = """
+    Seam 1: 20 mm long in 10 mm plate, root face 2 mm, gap 2 ± 0 mm, bevels 45 ± 0°
+    Beads 17 to 22 mm², layers 3 to 3 mm thick (3 preferred), cap 1.5 to 3 mm high
+    Root pass 6 to 9 mm², 3 to 3 mm thick
+    Cap beads 11 to 13 mm², overlap 1.5 mm
+
+    Beads per station (L1 is the root layer, and * marks a breakpoint)
+    station   at mm  gap mm  left °  right °  L1   L2   L3   L4   beads  least mm²  most mm²  cap mm
+          0   0.000   2.000   45.00    45.00   1    1    2    5       9       7.00     21.00   2.000
+          1  20.000   2.000   45.00    45.00   1    1    2    5       9       7.00     21.00   2.000
+
+    Breakpoints
+    None: each layer keeps its count.
+
+    """
+  expect_report(arguments, expected)
+}
+
+test "a root pass goes through a closed root face that's thicker than the other layers"
+    with scenarios {
+  arguments = "{fixed_layers} --thickness 14 --root-face 7 --gap 0 --min-area 19 --max-area 28 "
+    + "--root-min-area 8 --root-max-area 12 --root-min-layer 10 --root-max-layer 10"
+  expected = """
+    Seam 1: 20 mm long in 14 mm plate, root face 7 mm, gap 0 ± 0 mm, bevels 45 ± 0°
+    Beads 19 to 28 mm², layers 3 to 3 mm thick (3 preferred), cap 1.5 to 3 mm high
+    Root pass 8 to 12 mm², 10 to 10 mm thick
+
+    Beads per station (L1 is the root layer, and * marks a breakpoint)
+    station   at mm  gap mm  left °  right °  L1   L2   L3   beads  least mm²  most mm²  cap mm
+          0   0.000   0.000   45.00    45.00   1    1    2       4       9.00     27.00   2.000
+          1  20.000   0.000   45.00    45.00   1    1    2       4       9.00     27.00   2.000
+
+    Breakpoints
+    None: each layer keeps its count.
+
+    """
+  expect_report(arguments, expected)
+}
+
+test "an overlap alone keeps the cap to the usual range" with scenarios {
+  arguments = "{fixed_layers} --thickness 6 --root-face 0 --gap 3 --min-area 13 --max-area 19 "
+    + "--cap-overlap 3.5"
+  expected = """
+    Seam 1: 20 mm long in 6 mm plate, root face 0 mm, gap 3 ± 0 mm, bevels 45 ± 0°
+    Beads 13 to 19 mm², layers 3 to 3 mm thick (3 preferred), cap 1.5 to 3 mm high
+    Cap beads 13 to 19 mm², overlap 3.5 mm
+
+    Beads per station (L1 is the root layer, and * marks a breakpoint)
+    station   at mm  gap mm  left °  right °  L1   L2   L3   beads  least mm²  most mm²  cap mm
+          0   0.000   3.000   45.00    45.00   1    2    4       7      16.50     18.00   3.000
+          1  20.000   3.000   45.00    45.00   1    2    4       7      16.50     18.00   3.000
+
+    Breakpoints
+    None: each layer keeps its count.
+
+    """
+  expect_report(arguments, expected)
+}
+
+test "a cap's breakpoint is a step by the cap's own range" with scenarios {
+  arguments = "--seed 7 --length 300 --spacing 100 --thickness 6 --root-face 3 --gap 4 "
+    + "--gap-wander 1.5 --bevel 45 --bevel-wander 0 --layer 4.5 --min-layer 4.5 "
+    + "--max-layer 4.5 --min-area 5 --max-area 40 --root-min-area 7 --root-max-area 17 "
+    + "--root-min-layer 2 --root-max-layer 3 --cap-min-area 10 --cap-max-area 13.3"
+  expected = """
+    Seam 7: 300 mm long in 6 mm plate, root face 3 mm, gap 4 ± 1.5 mm, bevels 45 ± 0°
+    Beads 5 to 40 mm², layers 4.5 to 4.5 mm thick (4.5 preferred), cap 1.5 to 3 mm high
+    Root pass 7 to 17 mm², 2 to 3 mm thick
+    Cap beads 10 to 13.3 mm², overlap 0 mm
+
+    Beads per station (L1 is the root layer, and * marks a breakpoint)
+    station    at mm  gap mm  left °  right °  L1   L2   beads  least mm²  most mm²  cap mm
+          0    0.000   5.021   45.00    45.00   1    4       5      10.15     15.06   1.500
+          1  100.000   3.711   45.00    45.00   1    3*      4      11.13     11.57   1.500
+          2  200.000   2.829   45.00    45.00   1    3       4       8.49     10.24   1.500
+          3  300.000   3.108   45.00    45.00   1    3       4       9.32     10.66   1.500
+
+    Breakpoints
+    layer  station    at mm  from  to  surface
+       L2        1  100.000     4   3     step
+
+    """
+  expect_report(arguments, expected)
+}
+
+test "an overlap is refused if the layer under the cap would pass the surface" with scenarios {
+  // Four layers end in the cap, but the third ends 1 mm above the plate.
+  arguments = "{fixed_layers} --thickness 8 --root-face 2 --gap 3 --min-area 8 --max-area 40 "
+    + "--cap-height 3 --max-reinforcement 4"
+  with_tool(() => {
+    expect run_command(arguments).exit_code == 0
+
+    ran = run_command("{arguments} --cap-overlap 1")
+    expect ran.exit_code == 1 and ran.stdout == ""
+    expect ran.stderr.contains("found no plan") and ran.stderr.contains("--cap-overlap")
+  })
+}
+
 // Runs the tool, and audits its output if it made a plan.
 fn run_audited(recipe: Recipe) -> CommandResult {
   ran = run_command("{recipe.arguments()} --csv beads.csv --svg plan.svg --all-sections")
@@ -163,6 +295,29 @@ test "the largest joint that's allowed keeps the rules" with scenarios {
   with_tool(() => { expect run_audited(recipe).exit_code == 0 })
 }
 
+test "the largest overlap that's allowed keeps the rules" with scenarios {
+  recipe = Recipe {
+    length: 120.0,
+    thickness: 1_000.0,
+    root_face: 0.0,
+    gap: 1_000.0,
+    gap_wander: 0.0,
+    bevel: 80.0,
+    bevel_wander: 0.0,
+    min_area: 90_000.0,
+    max_area: 100_000.0,
+    layer: 1_000.0,
+    max_layer: 1_000.0,
+    cap_height: 50.0,
+    max_reinforcement: 1_000.0,
+    root_areas: (0.01, 100_000.0),
+    cap_areas: (0.01, 100_000.0),
+    cap_overlap: 1_000.0,
+  }
+
+  with_tool(() => { expect run_audited(recipe).exit_code == 0 })
+}
+
 test "a cap with its own range keeps to it, and its breakpoints are judged by it" with scenarios {
   with_tool(() => {
     // The other layers' range would make every one of the cap's breakpoints a step.
@@ -229,6 +384,26 @@ test "an overlap of 0 changes nothing, even if the cap has no height" with scena
   with_tool(() => {
     plain = run_command("--cap-height 0")
     expect plain.exit_code == 0 and run_command("--cap-height 0 --cap-overlap 0") == plain
+  })
+}
+
+test "the README's procedure keeps the rules, and has no steps" with scenarios {
+  recipe = Recipe {
+    seed: each(1, 2, 3),
+    thickness: 20.0,
+    gap: 3.0,
+    gap_wander: 1.0,
+    bevel: 30.0,
+    root_areas: (7.0, 12.0),
+    root_min_layer: 2.0,
+    root_max_layer: 3.5,
+    cap_areas: (11.0, 14.0),
+    cap_overlap: 1.5,
+  }
+
+  with_tool(() => {
+    ran = run_audited(recipe)
+    expect ran.exit_code == 0 and not ran.stdout.contains(" step\n")
   })
 }
 
