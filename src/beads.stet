@@ -84,3 +84,30 @@ proof fn outline_encloses_share(groove: Groove, fill: Fill, bead: Int) {
     outline_encloses_share(groove, Fill { ..fill, top: fill.top - 1 }, bead)
   }
 }
+
+// The limit on a cap's count does what it's for: the part of a bead that's above the surface meets
+// the part that's in the groove.
+pub proof fn cap_bead_is_one_piece(groove: Groove, count: Count, bead: Int) {
+  require count * groove.overlap <= groove.walls_at(groove.thickness).width(), 0 <= bead < count
+
+  spec below = lanes(groove, groove.thickness, count)[bead]
+  spec above = lanes(groove, groove.thickness + 1, count)[bead]
+  claim above.left <= below.right and below.left <= above.right
+
+  spec mouth = groove.walls_at(groove.thickness)
+  spec cap = groove.walls_at(groove.thickness + 1)
+  prove cap.left == mouth.left - groove.overlap and cap.right == mouth.right + groove.overlap
+  shares_meet(mouth.width(), groove.overlap, count, bead)
+}
+
+proof fn shares_meet(width: Int, overlap: Int, count: Int, bead: Int) {
+  require overlap >= 0, count * overlap <= width, 0 <= bead < count
+
+  spec wider = width + 2 * overlap
+  claim wider * bead / count - overlap <= width * (bead + 1) / count
+  claim width * bead / count <= wider * (bead + 1) / count - overlap
+
+  prove overlap * bead <= overlap * count
+  prove wider * bead <= width * (bead + 1) + overlap * count
+  prove width * bead + overlap * count <= wider * (bead + 1)
+}

@@ -1,7 +1,7 @@
 // Works back from the cap, at one station, to find the heights from which the weld can be finished.
 // A layer that ends on one of those never leaves the layers above it stuck.
 import ./fit { AreaRange, Band, Window, first_height_holding }
-import ./groove { Groove, Height }
+import ./groove { Groove, Height, area_never_shrinks }
 import ./process { Process, Role, RootPass }
 
 // `bands[n]` has the heights from which just n more layers can end in the cap, from the lowest up.
@@ -43,6 +43,15 @@ fn highest_under_cap(groove: Groove, process: Process) -> Height {
 
 // Returns the heights at which a root bead can end, whatever goes on top, or none if it can't fit.
 pub fn root_tops(groove: Groove, pass: RootPass, process: Process) -> Band? {
+  claim every top: Height {
+    (result is some(tops) and tops.low <= top <= tops.high)
+      == (pass.min_layer <= top <= pass.max_layer
+        and groove.root_face <= top <= groove.thickness + process.max_reinforcement
+        and (groove.overlap == 0 or top <= groove.thickness)
+        and pass.areas.min_area <= groove.area_below(top) <= pass.areas.max_area)
+  }
+
+  proof area_never_shrinks(groove)
   low = max(pass.min_layer, groove.root_face)
   high = min(pass.max_layer, highest_under_cap(groove, process))
   if low > high { return none }

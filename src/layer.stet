@@ -114,6 +114,7 @@ pub fn Layer.lay(sites: [Site], counts: [Count], process: Process) -> Layer? {
   for index, site in sites {
     (before, count) = (counts[max(index - 1, 0)], counts[index])
     top = try (site.flush_top(process, before, count) else site.top_for(process, count))
+    prove may_have(site.groove, site.role, count)
     fills.push(Fill { bottom: site.bottom, top, count })
   }
 

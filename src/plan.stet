@@ -1,11 +1,11 @@
 // Stacks layers from the root to the cap.
-import ./beads { Fill }
+import ./beads { Fill, lanes }
 import ./counts
 import ./footholds { Footholds, root_tops }
 import ./groove { Groove, Height }
 import ./layer { Breakpoint, Layer, Site, is_in_range, may_have }
 import ./levels { may_span }
-import ./process { Process, Role }
+import ./process { Process, Role, RootPass }
 import ./seam { Seam, Station }
 
 pub type Plan {
@@ -51,6 +51,56 @@ pub spec fn keeps_to_process(
 pub spec fn lies_on(upper: Layer, lower: Layer) -> Bool {
   upper.fills.size == lower.fills.size
     and every index, fill in upper.fills { fill.bottom == lower.fills[index].top }
+}
+
+// A root pass is one bead at every station, from the underside to at least the top of the root
+// face. This and the next two spell the rules out without roles, which the planner goes by.
+pub proof fn root_pass_is_one_bead(plan: Plan, pass: RootPass, station: Size) {
+  require plan.process.root == pass, station < plan.seam.stations.size
+
+  spec fill = plan.layers[0].fills[station]
+  claim plan.layers.size >= 2 and fill.count == 1
+  claim fill.bottom == 0 and fill.top >= plan.seam.joint.root_face
+  claim pass.min_layer <= fill.top <= pass.max_layer
+  claim pass.areas.min_area
+    <= plan.seam.stations[station].groove.area_below(fill.top)
+    <= pass.areas.max_area
+}
+
+// Each of the other layers keeps to the process's own limits, except for a cap's own areas.
+pub proof fn other_layers_keep_their_limits(plan: Plan, layer: Size, station: Size) {
+  require layer < plan.layers.size, station < plan.seam.stations.size
+  require layer > 0 or plan.process.root is none
+
+  spec process = plan.process
+  spec fill = plan.layers[layer].fills[station]
+  spec area = plan.seam.stations[station].groove.area_between(fill.bottom, fill.top)
+  claim process.min_layer <= fill.top - fill.bottom <= process.max_layer
+  claim if layer == plan.layers.size - 1 and process.cap_areas is some(own) {
+    fill.count * own.min_area <= area <= fill.count * own.max_area
+  } else {
+    fill.count * process.min_area <= area <= fill.count * process.max_area
+  }
+}
+
+// An overlapping cap is the only layer above the surface. Its beads reach onto both plates.
+pub proof fn cap_covers_both_overlaps(plan: Plan, station: Size) {
+  require plan.seam.joint.cap_overlap > 0, plan.process.cap_height > 0
+  require station < plan.seam.stations.size
+
+  spec (joint, groove) = (plan.seam.joint, plan.seam.stations[station].groove)
+  spec cap = plan.layers[plan.layers.size - 1].fills[station]
+  spec mouth = groove.walls_at(joint.thickness)
+  claim every layer in 0..plan.layers.size - 1 {
+    plan.layers[layer].fills[station].top <= joint.thickness
+  }
+
+  claim cap.bottom <= joint.thickness < cap.top
+  claim cap.count * joint.cap_overlap <= mouth.width()
+  claim every height in joint.thickness + 1..=cap.top {
+    lanes(groove, height, cap.count)[0].left == mouth.left - joint.cap_overlap
+      and lanes(groove, height, cap.count)[cap.count - 1].right == mouth.right + joint.cap_overlap
+  }
 }
 
 pub type NoPlan =
