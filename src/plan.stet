@@ -122,8 +122,14 @@ pub fn Plan.new(take seam: Seam, process: Process) -> Plan uses nothing {
   }
 
   // The quick search suits most seams. It comes first, so that their seeds keep their plans.
-  for layer_count in layer_counts {
-    layers = stack(seam, layer_count, process, footholds: none) catch _ { continue }
+  has_cap_limits = process.cap_areas is not none or seam.joint.cap_overlap > 0
+  for tried, layer_count in layer_counts {
+    layers = stack(seam, layer_count, process, footholds: none) catch _ {
+      // A cap that never fits is only met at the top of each stack, so look for a refusal first.
+      if tried == 0 and has_cap_limits { _ = survey(seam, layer_counts, process) }
+      continue
+    }
+
     return Plan { seam, process, layers }
   }
 

@@ -26,3 +26,24 @@ test -s listed
 diff found listed
 test "$(grep -c 'class=.breakpoint' plan.svg)" -eq "$(wc -l < listed)"
 test "$(tail -n 1 plan.svg)" = '</svg>'
+
+# The same seam with a root pass, and a cap that has its own beads and lies on the plates.
+"$PROGRAM" --length 20000 --spacing 10 --thickness 100 --root-min-area 7 --root-max-area 14 \
+  --cap-min-area 11 --cap-max-area 14 --cap-overlap 2 --csv beads.csv --svg plan.svg > table.txt
+
+awk -F, '
+  function wrong(rule) { print "line " NR ": " rule; failed = 1; exit 1 }
+
+  NR == 1 { next }
+  $6 == 1 && ($7 != 1 || $9 < 7 || $9 > 14 || $13 < 1.5) { wrong("this is no root pass") }
+  $6 > 1 && $13 <= 100 && ($9 < 16 || $9 > 22) { wrong("a fill bead is out of range") }
+  $13 > 100 && ($9 < 11 || $9 > 14 || $10 > 100) { wrong("a cap bead is out of range") }
+  $13 > 100 && $8 == 1 { caps += 1 }
+  END { if (failed) exit 1; if (caps != 2001) wrong("each station should have one cap") }
+' beads.csv
+
+# A cap that can't fit on a thick plate is refused without stacking every number of layers.
+code=0
+timeout 60 "$PROGRAM" --thickness 600 --cap-overlap 20 2> refusal || code=$?
+test "$code" -eq 1
+grep -q 'at 0 mm along the seam' refusal
