@@ -15,6 +15,24 @@ Build it with `stet release -o out/groovefill`, and then:
 is one plate's angle from upright. The exit code is 1 if no plan is found, 2 for a wrong option, and
 3 if output can't be written.
 
+## Root, fill and cap
+A real procedure welds these differently. This one is for 20 mm plate, with a small root bead, fill
+beads of the usual 16 to 22 mm², and a finer cap that lies 1.5 mm onto each plate:
+
+    out/groovefill --thickness 20 --gap 3 --gap-wander 1 --bevel 30 \
+      --root-min-area 7 --root-max-area 12 --root-min-layer 2 --root-max-layer 3.5 \
+      --cap-min-area 11 --cap-max-area 14 --cap-overlap 1.5 --svg plan.svg
+
+The three settings work alone or together.
+- `--root-min-area` and `--root-max-area` make layer 1 a root pass. That's one bead at every
+  station, which reaches the top of the root face and is never the final layer. `--root-min-layer`
+  and `--root-max-layer` limit its thickness, and default to `--min-layer` and `--max-layer`.
+- `--cap-min-area` and `--cap-max-area` set the range for the final layer.
+- `--cap-overlap` makes the weld that much wider than the groove's mouth on each side, above the
+  plate's surface. The extra metal counts in the cap beads' areas. Every other layer then ends at or
+  below the surface, and the cap's count times the overlap is at most the mouth's width, so that
+  each bead stays in one piece. It needs a `--cap-height` above 0.
+
 ## Reading the plan
 [test/seed-4.txt](test/seed-4.txt) is a short sample. Stations count from 0, and layers from 1 at
 the root. A count holds from its breakpoint up to the next one. At a `flush` breakpoint the old
@@ -23,7 +41,8 @@ count and the new one both fit at the same height, and at a `step` the layer's s
 The CSV has a row for each bead at each station, with its area and its four corners. Heights are
 from the plates' underside, and offsets from the middle of the gap. A bead takes an equal share of
 the groove's width at every height, so its sides bend where the walls do, at the top of the root
-face and at the plate's surface.
+face and at the plate's surface. With an overlap they jump outward there, and the cap's top corners
+include it.
 
 The SVG has the sections at both ends, at the smallest and the largest groove, and at each
 breakpoint. `--all-sections` draws every station.
@@ -41,19 +60,25 @@ seconds.
 
 ## What's proved, and what isn't
 Proved, for every plan that's made, at every station:
-- Every bead's area, as an equal share of its layer's, is within the process's range. A layer's area
-  is exact to a square micrometer for the bevels' slopes, which are rounded to five places.
+- Every bead's area, as an equal share of its layer's, is within the range for its own layer. A
+  layer's area is exact to a square micrometer for the bevels' slopes, which are rounded to five
+  places.
 - That's also the area inside the bead's own outline, give or take a strip that's 0.003 mm wide and
   as high as the layer.
 - A layer's count changes at each of its breakpoints, and nowhere else. A breakpoint is a `step`
-  just when the old count would be out of range there.
+  just when the old count would be out of that layer's range there.
 - The beads of a layer reach from wall to wall, meet without overlapping, and are equally wide to
   within a micrometer, at any height.
-- The walls stand where the station's gap and slopes put them, and enclose the area that the beads
-  share. The walls are rounded to micrometers.
+- The walls stand where the station's gap, its slopes and the overlap put them, and enclose the area
+  that the beads share. The walls are rounded to micrometers.
 - The first layer starts at the root, each of the others lies on the one below, and all have an
   allowed thickness.
 - The final layer reaches the cap height, and no layer goes past the allowed reinforcement.
+- A root pass is one bead, reaches the top of the root face, keeps to its own thickness, and isn't
+  the final layer.
+- With an overlap, only the cap goes above the surface, and there its beads cover the mouth and both
+  overlaps. Its count times the overlap is at most the mouth's width, and each bead's part above the
+  surface meets its part below.
 - The station is at a multiple of the spacing or at the seam's end, and none is left out. Its groove
   has the recipe's thickness and root face, and the slopes of its own two bevels. That a slope is
   its bevel's tangent is only tested, for all 8,001 bevels.
@@ -64,6 +89,8 @@ Proved of the search, though not that it finds a plan whenever there is one:
 - Given a range of areas for a layer, it finds the allowed height that's nearest its aim, if any.
   Moving from there to leave room for the layers above is only tested.
 - The counts that it chooses fit at every station.
+- The heights that it lists for a root bead at a station are just those that fit. That a refusal
+  says "root pass" just when there are none is only tested.
 
 Proved of the command: if it finds no plan, it exits with 1, saves nothing, and prints nothing on
 standard output. If it's given two files, it saves neither until the system has said that they
@@ -78,8 +105,9 @@ Checked on every run, which stops if it fails: the gap and the bevels are within
 Only tested:
 - That the seam has no jumps or kinks, and that a seed gives the same one in each version.
 - That a seam is only refused if it has no plan, and that the refusal names the right place. A slow
-  search of every 0.1 mm checks both, on generated recipes whose areas range over 1 mm² or more.
-- That a plan has few breakpoints. The refusals, layers, breakpoints and steps of 1,250 fixed
+  search of every 0.1 mm checks both, on generated recipes whose fill and cap areas range over 1 mm²
+  or more.
+- That a plan has few breakpoints. The refusals, layers, breakpoints and steps of 2,250 fixed
   recipes are counted exactly. On short seams, a layer's counts are compared with all others.
 - That the options reach the recipe, and that the table, the CSV and the SVG show the plan
   faithfully. An audit works the rules out again from the recipe and the CSV alone, and then checks
