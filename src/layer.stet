@@ -22,9 +22,17 @@ pub fn Site.top_for(self, process: Process, count: Count) -> Height? {
 // Returns a top that suits both counts, so that the layer can change from one to the other here
 // without a step in its surface.
 pub fn Site.flush_top(self, process: Process, before: Count, after: Count) -> Height? {
+  claim if result is some(top) {
+    @window.low <= top <= @window.high
+      and is_in_range(@groove, Fill { bottom: @bottom, top, count: after }, process.areas(@role))
+      and may_have(@groove, @role, after)
+  }
+
   if @role.most_beads(@groove) is some(most) and after > most { return none }
 
   allowed = process.areas(@role).layer_areas(before, after)
+  prove after * process.areas(@role).min_area <= allowed.least
+  prove allowed.most <= after * process.areas(@role).max_area
   if @footholds is some(bands) { return @top_on(bands, allowed) }
 
   top = try nearest_top(@groove, @bottom, @window, allowed)
@@ -114,7 +122,6 @@ pub fn Layer.lay(sites: [Site], counts: [Count], process: Process) -> Layer? {
   for index, site in sites {
     (before, count) = (counts[max(index - 1, 0)], counts[index])
     top = try (site.flush_top(process, before, count) else site.top_for(process, count))
-    prove may_have(site.groove, site.role, count)
     fills.push(Fill { bottom: site.bottom, top, count })
   }
 

@@ -12,11 +12,11 @@ import ./plan { Plan }
 import ./report
 import ./seam
 
+type SameFile {}
+
 fn require_different_files(options: Options) {
   if options.csv is some(csv) and options.svg is some(svg) {
-    if io.is_same_file(svg.path(), csv.path()) {
-      fail cli.invalid("groovefill", "--csv and --svg are the same file")
-    }
+    if io.is_same_file(svg.path(), csv.path()) { fail SameFile {} }
   }
 }
 
@@ -62,14 +62,15 @@ fn main() -> u8 {
   }
 
   options = cli.read<Options>("groovefill") catch e { return cli.report(e) }
-  planned = Plan.new(seam.generate(options.joint(), options.seed), options.process()) catch e {
-    reason = report.explain(e, options.joint(), options.process())
+  (joint, process) = (options.joint(), options.process())
+  planned = Plan.new(seam.generate(joint, options.seed), process) catch e {
+    reason = report.explain(e, joint, process)
     return io.report(1, "groovefill: found no plan: {system.unquoted_line(reason)}")
   }
 
   write_out(planned, options) catch e {
     return match e {
-      cli.Error(wrong) => cli.report(wrong)
+      SameFile(_) => cli.report(cli.invalid("groovefill", "--csv and --svg are the same file"))
       io.Error(lost) => io.report(3, "groovefill: {lost}")
     }
   }

@@ -93,8 +93,7 @@ test "a cap has its own range and an overlap" with scenarios {
   expect_report(arguments, expected)
 }
 
-test "a root pass goes through a closed root face that's thicker than the other layers"
-    with scenarios {
+test "a root pass goes through a closed root face that's thicker than a layer" with scenarios {
   arguments = "{fixed_layers} --thickness 14 --root-face 7 --gap 0 --min-area 19 --max-area 28 "
     + "--root-min-area 8 --root-max-area 12 --root-min-layer 10 --root-max-layer 10"
   expected = """

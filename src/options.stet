@@ -12,33 +12,33 @@ type BeadArea = SquareMillimeters where 0 < it <= 100_000, "must be above 0, and
 
 // Generates a seam whose gap and bevels wander, and plans the beads that fill its groove.
 pub data Options {
-  seed: u64 = 1,  // picks the seam
-  length: Along = 2_000,  // the seam's length
-  spacing: Along = 20,  // from one station to the next
-  wavelength: Along = 600,  // roughly, from one widest place to the next
-  thickness: Depth = 25,  // the plates' thickness
-  root_face: Across = 1.5,  // the upright part of each edge, below its bevel
-  gap: Across = 4,  // the nominal root gap
-  gap_wander: Across = 2,  // how far the gap may stray, either way
-  bevel: Bevel = 25,  // each plate's nominal bevel, from upright
-  bevel_wander: Bevel = 5,  // how far each bevel may stray, either way
-  min_area: BeadArea = 16,  // the smallest bead's cross-section
-  max_area: BeadArea = 22,  // the largest bead's cross-section
-  layer: Depth = 3,  // the preferred thickness of a layer
-  min_layer: Depth = 1.5,  // the thinnest that a layer may be
-  max_layer: Depth = 6.5,  // the thickest that a layer may be
-  cap_height: Across = 1.5,  // how far above the plate the cap has to come
+  seed: u64 = 1,                  // picks the seam
+  length: Along = 2_000,          // the seam's length
+  spacing: Along = 20,            // from one station to the next
+  wavelength: Along = 600,        // roughly, from one widest place to the next
+  thickness: Depth = 25,          // the plates' thickness
+  root_face: Across = 1.5,        // the upright part of each edge, below its bevel
+  gap: Across = 4,                // the nominal root gap
+  gap_wander: Across = 2,         // how far the gap may stray, either way
+  bevel: Bevel = 25,              // each plate's nominal bevel, from upright
+  bevel_wander: Bevel = 5,        // how far each bevel may stray, either way
+  min_area: BeadArea = 16,        // the smallest bead's cross-section
+  max_area: BeadArea = 22,        // the largest bead's cross-section
+  layer: Depth = 3,               // the preferred thickness of a layer
+  min_layer: Depth = 1.5,         // the thinnest that a layer may be
+  max_layer: Depth = 6.5,         // the thickest that a layer may be
+  cap_height: Across = 1.5,       // how far above the plate the cap has to come
   max_reinforcement: Across = 3,  // how far above the plate it may come
-  root_min_area: BeadArea?,  // the smallest bead in a root pass, which makes layer 1 a single bead
-  root_max_area: BeadArea?,  // the largest bead in a root pass
-  root_min_layer: Depth?,  // the thinnest that a root pass may be (--min-layer by default)
-  root_max_layer: Depth?,  // the thickest that a root pass may be (--max-layer by default)
-  cap_min_area: BeadArea?,  // the smallest bead in the final layer, if it has its own range
-  cap_max_area: BeadArea?,  // the largest bead in the final layer
-  cap_overlap: Across = 0,  // how far the cap spreads onto each plate
-  csv: cli.File?,  // also save every bead at every station here
-  svg: cli.File?,  // also save a drawing here
-  all_sections: Bool,  // draw every station's cross-section, not just the key ones
+  root_min_area: BeadArea?,       // make layer 1 a root pass: one bead of at least this area
+  root_max_area: BeadArea?,       // the largest that the root bead may be
+  root_min_layer: Depth?,         // the thinnest root pass (--min-layer by default)
+  root_max_layer: Depth?,         // the thickest root pass (--max-layer by default)
+  cap_min_area: BeadArea?,        // give the cap its own range, from this area
+  cap_max_area: BeadArea?,        // the largest that a cap bead may be
+  cap_overlap: Across = 0,        // how far the cap spreads onto each plate
+  csv: cli.File?,                 // also save every bead at every station here
+  svg: cli.File?,                 // also save a drawing here
+  all_sections: Bool,             // draw every station's cross-section, not just the key ones
 }
   where root_face <= thickness, "--root-face is above --thickness",
     gap_wander <= gap, "--gap-wander is above --gap",

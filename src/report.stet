@@ -127,8 +127,9 @@ pub fn explain(failure: NoPlan, joint: Joint, process: Process) -> Text {
     :layers_miss_cap =>
       "no whole number of layers ends between --cap-height and --max-reinforcement. "
         + "Widen the range from --min-layer to --max-layer"
-    :no_root_pass(position) => "no bead fits as the root pass at {short_mm(position)} mm along the seam. It has to reach the "
-      + "top of the root face. Try a wider range of root areas or of root thickness"
+    :no_root_pass(position) =>
+      "no bead fits as the root pass at {short_mm(position)} mm along the seam. It has to reach "
+        + "the top of the root face. Try a wider range of root areas or of root thickness"
     :unfillable(position) =>
       "no layers of whole beads fill the groove at {short_mm(position)} mm along the seam. {widen}"
     :layer_counts_differ(position) =>
