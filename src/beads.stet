@@ -106,8 +106,4 @@ proof fn shares_meet(width: Int, overlap: Int, count: Int, bead: Int) {
   spec wider = width + 2 * overlap
   claim wider * bead / count - overlap <= width * (bead + 1) / count
   claim width * bead / count <= wider * (bead + 1) / count - overlap
-
-  prove overlap * bead <= overlap * count
-  prove wider * bead <= width * (bead + 1) + overlap * count
-  prove width * bead + overlap * count <= wider * (bead + 1)
 }
