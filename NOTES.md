@@ -1,7 +1,9 @@
 # Notes
 
 ## Open questions about the spec
-None.
+- `--max-width` asks for more beads in "every layer", but a root pass is one bead (rule 8), and an
+  overlap limits the cap's count (rule 9). Should either give way? For now both hold, and a seam
+  that would need more beads there is refused.
 
 ## Rules that must always hold
 1. The number of beads in a layer changes only at a breakpoint that the plan lists, and it does
@@ -20,6 +22,9 @@ None.
    at most the mouth's width at each station.
 10. A recipe with no root pass, cap range or overlap gives exactly the output that it gave before
     there were such options.
+11. With `--max-width`, no bead is wider than that at any station, between its two top corners. A
+    cap bead's width includes any overlap, and a bead of exactly the limit is allowed.
+12. A recipe without `--max-width` gives exactly the output that it gave before there was one.
 
 ## Other rules
 - The joint is a single V with a root face, welded from one side. Its two bevels wander separately.
@@ -28,8 +33,8 @@ None.
   there has the mouth's corners at its bottom. The mouth is measured between the rounded walls.
 - The plan speaks only at stations. Between a step and the station before it, the old count may be
   out of range. Steps are a last resort, but they're allowed.
-- A breakpoint is flush or a step by its own layer's range of areas alone, even if the overlap
-  wouldn't allow the old count there.
+- A breakpoint is flush or a step by its own layer's range of areas alone, even if the overlap or
+  `--max-width` wouldn't allow the old count there.
 - A closed root face belongs to the first layer. So with `--gap 0`, a root face that's as high as
   that layer's greatest thickness is always refused.
 - Stations are at each multiple of the spacing, and at the seam's end. The groove at a position
@@ -42,8 +47,9 @@ None.
   a slice of a bead that's one micrometer high. A range's two ends in practice have to differ.
 - A refusal names the first station that can't be filled, or that needs a number of layers which
   doesn't suit those before it. It says "root pass" just if no root bead fits at that station,
-  whatever would go on top. A bead doesn't fit if it would pass the allowed reinforcement, or with
-  an overlap the plate's surface.
+  whatever would go on top. A bead doesn't fit if it would be wider than `--max-width`, or would
+  pass the allowed reinforcement, or with an overlap the plate's surface.
+- With `--max-width`, every refusal's advice names that option too.
 - The SVG shades all beads on one scale, from the least area that any layer allows to the most.
 - With an overlap, the layers under the cap aim high enough that the cap needs no more beads at any
   station than the narrowest mouth allows.
