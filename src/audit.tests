@@ -95,6 +95,9 @@ fn check_layer(beads: [Bead], layers: Int, recipe: Recipe) {
     expect bead.bottom_mm == first.bottom_mm and bead.top_mm == first.top_mm
     expect least <= bead.area_mm2 <= most
     expect (bead.area_mm2 - area).abs() <= 0.005 + 2.0 * area_unit
+    if recipe.max_width is some(limit) {
+      expect bead.top_right_mm - bead.top_left_mm <= limit + float_error
+    }
 
     expect is_near(
       bead.top_right_mm - bead.top_left_mm,
@@ -172,6 +175,8 @@ pub fn heading(recipe: Recipe) -> List<Text> {
     (least, most) = recipe.cap_areas else (recipe.min_area, recipe.max_area)
     lines.push("Cap beads {least} to {most} mm², overlap {recipe.cap_overlap} mm")
   }
+
+  if recipe.max_width is some(limit) { lines.push("Beads at most {limit} mm wide") }
 
   lines
 }

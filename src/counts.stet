@@ -29,18 +29,32 @@ fn ideal_count(site: Site, window: Window, process: Process) -> Int {
   if site.role.most_beads(site.groove) is some(most) { min(count, most) } else { count }
 }
 
-// Returns the fewest and the most beads that are worth trying. Every station's ideal count is
-// between them, and so is the ideal count on each of its footholds.
+// Adds the ideal count for a top in this window. If its beads could be too wide there, this also
+// adds the counts that the width calls for at the window's two ends.
+fn add_likely_counts(edit counts: List<Int>, site: Site, window: Window, process: Process) {
+  ideal = ideal_count(site, window, process)
+  counts.push(ideal)
+
+  at_highest = process.fewest_beads(site.groove, window.high)
+  if at_highest > max(ideal, 1) {
+    counts += [process.fewest_beads(site.groove, window.low), at_highest]
+  }
+}
+
+// Returns the fewest and the most beads that are worth trying. Every station's likely counts are
+// between them, and so are those on each of its footholds.
 fn counts_to_try(sites: [Site], process: Process) -> (Count, Count) {
-  var ideal = List<Int>()
+  var likely = List<Int>()
   for site in sites {
-    ideal.push(ideal_count(site, site.window, process))
+    add_likely_counts(edit likely, site, site.window, process)
     for band in site.footholds else [] {
-      if site.window.cut_to(band) is some(part) { ideal.push(ideal_count(site, part, process)) }
+      if site.window.cut_to(band) is some(part) {
+        add_likely_counts(edit likely, site, part, process)
+      }
     }
   }
 
-  (some(fewest), some(most)) = (ideal.min(), ideal.max()) else panic("a seam has stations")
+  (some(fewest), some(most)) = (likely.min(), likely.max()) else panic("a seam has stations")
   (max(fewest, 1), most + 1)
 }
 

@@ -1,4 +1,5 @@
 import ./fit { Band }
+import ./groove { Groove }
 import ./layer { Layer }
 import ./samples { arc_process, square_sites }
 
@@ -42,6 +43,22 @@ test "a count is found if only a foothold far from the aim suits it" {
   // Two beads would be level, but the top has to be where only one fits.
   site = Site { ..square_sites([20], 1_500)[0], footholds: [Band { low: 800, high: 1_100 }] }
   expect choose([site], arc_process, 10_000) == [1]
+}
+
+test "a count is found if only one far from the ideal is narrow enough" {
+  // Three beads would be mid-sized, but six are needed.
+  process = Process { ..arc_process, min_area: 5_000_000, max_area: 33_000_000, max_width: 5_000 }
+  expect choose(square_sites([30], 0), process, 10_000) == [6]
+}
+
+test "a count is found if the beads are only narrow enough below a flat bevel" {
+  // Two beads would be level. But the groove flares from 1.6 mm up, and is 21 mm wide before it
+  // holds their 32 mm².
+  square = square_sites([10], 500)[0]
+  flared = Groove { ..square.groove, root_face: 1_600, left_slope: 567_128, right_slope: 567_128 }
+  site = Site { ..square, groove: flared, window: Window { low: 1_500, aim: 3_000, high: 3_000 } }
+  process = Process { ..arc_process, max_width: 10_000 }
+  expect choose([site], process, 10_000) == [1]
 }
 
 type Width = Int where 6 <= it <= 40

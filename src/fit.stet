@@ -7,6 +7,23 @@ pub data Window { low: Height, aim: Height, high: Height } where low <= aim <= h
 // A range of heights, which includes both its ends.
 pub data Band { low: Height, high: Height } where low <= high
 
+// Returns those of the heights at which the walls are at most `width` apart, or none if there
+// aren't any. A groove never narrows toward its top, so they're the lowest ones.
+pub fn Band.no_wider_than(self, groove: Groove, width: Int) -> Band? {
+  if groove.walls_at(@high).width() <= width { return self }
+  if groove.walls_at(@low).width() > width { return none }
+
+  var narrow = @low, wide = @high
+  while narrow + 1 < wide {
+    middle = (narrow + wide) / 2
+    if groove.walls_at(middle).width() <= width { narrow = middle } else { wide = middle }
+  }
+
+  Band { low: @low, high: narrow }
+}
+
+pub fn Window.band(self) -> Band { Band { low: @low, high: @high } }
+
 // Returns the heights that are in the band too, or none if there aren't any.
 pub fn Window.cut_to(self, band: Band) -> Window? {
   (low, high) = (max(@low, band.low), min(@high, band.high))

@@ -14,13 +14,13 @@ pub data Site {
   footholds: List<Band>? = none,  // If they're known, the top has to be on one.
 }
 
-// Returns the layer's top if it has `count` beads here, or none if they can't be in range.
+// Returns the layer's top if it has `count` beads here, or none if they can't keep to their limits.
 pub fn Site.top_for(self, process: Process, count: Count) -> Height? {
   @flush_top(process, count, count)
 }
 
 // Returns a top that suits both counts, so that the layer can change from one to the other here
-// without a step in its surface.
+// without a step in its surface. Only the new count has to be narrow enough.
 pub fn Site.flush_top(self, process: Process, before: Count, after: Count) -> Height? {
   claim if result is some(top) {
     @window.low <= top <= @window.high
@@ -30,12 +30,13 @@ pub fn Site.flush_top(self, process: Process, before: Count, after: Count) -> He
 
   if @role.most_beads(@groove) is some(most) and after > most { return none }
 
+  window = try @window.cut_to(try process.narrow_tops(@groove, @window.band(), after))
   allowed = process.areas(@role).layer_areas(before, after)
   prove after * process.areas(@role).min_area <= allowed.least
   prove allowed.most <= after * process.areas(@role).max_area
-  if @footholds is some(bands) { return @top_on(bands, allowed) }
+  if @footholds is some(bands) { return @top_on(bands, window, allowed) }
 
-  top = try nearest_top(@groove, @bottom, @window, allowed)
+  top = try nearest_top(@groove, @bottom, window, allowed)
   if @layers_above == 0 { return top }
 
   // What's left up to the cap has to be a whole number of beads too. In a thin plate it often
@@ -48,7 +49,10 @@ pub fn Site.flush_top(self, process: Process, before: Count, after: Count) -> He
   if beads_left >= max(least_left.ceil_div(above.max_area), @layers_above) { return top }
 
   fewer = max(beads_left, @layers_above)
-  match (@top_leaving(fewer, allowed, process), @top_leaving(fewer + 1, allowed, process)) {
+  match (
+    @top_leaving(fewer, window, allowed, process),
+    @top_leaving(fewer + 1, window, allowed, process),
+  ) {
     (some(one), some(other)) => if (one - top).abs() <= (other - top).abs() { one } else { other }
     (one, other) => one else other
   }
@@ -61,19 +65,25 @@ fn Site.most_beads_above(self) -> Int? {
 
 // Returns the top nearest to the aim that gives the layer an allowed area, and is in one of
 // `bands`.
-fn Site.top_on(self, bands: [Band], allowed: AreaRange) -> Height? {
-  tops = bands.filter_map(band => nearest_top(@groove, @bottom, try @window.cut_to(band), allowed))
-  tops.min_by(top => (top - @window.aim).abs())
+fn Site.top_on(self, bands: [Band], window: Window, allowed: AreaRange) -> Height? {
+  tops = bands.filter_map(band => nearest_top(@groove, @bottom, try window.cut_to(band), allowed))
+  tops.min_by(top => (top - window.aim).abs())
 }
 
 // Returns a top that gives the layer an allowed area, and leaves room for just `beads` above it.
-fn Site.top_leaving(self, beads: Int, allowed: AreaRange, process: Process) -> Height? {
+fn Site.top_leaving(
+  self,
+  beads: Int,
+  window: Window,
+  allowed: AreaRange,
+  process: Process,
+) -> Height? {
   if @most_beads_above() is some(most) and beads > most { return none }
 
   to_cap = @groove.area_between(@bottom, @groove.thickness + process.cap_height)
   to_ceiling = @groove.area_between(@bottom, @groove.thickness + process.max_reinforcement)
   above = process.areas_of_top(@layers_above)
-  nearest_top(@groove, @bottom, @window, AreaRange {
+  nearest_top(@groove, @bottom, window, AreaRange {
     least: max(allowed.least, to_cap - beads * above.max_area),
     most: min(allowed.most, to_ceiling - beads * above.min_area),
   })

@@ -19,6 +19,22 @@ test "a breakpoint is flush if it can be, and otherwise a step" {
 
 test "counts that don't fit are refused" { expect tops([10, 15], [1, 1]) is none }
 
+test "a layer sinks to keep its beads narrow enough, and only the new count has to be" {
+  // The groove is 10 mm wide at the underside, and 2 mm wider for each millimeter of height.
+  square = square_sites([10], 500)[0]
+  site = Site {
+    ..square,
+    groove: Groove { ..square.groove, left_slope: 100_000, right_slope: 100_000 },
+  }
+
+  process = Process { ..samples.arc_process, min_area: 10_000_000, max_area: 30_000_000 }
+  expect site.top_for(Process { ..process, max_width: 14_000 }, 1) == 2_000
+  expect site.top_for(Process { ..process, max_width: 13_999 }, 1) == 1_999
+  expect site.top_for(Process { ..process, max_width: 12_999 }, 1) is none
+  expect site.flush_top(Process { ..process, max_width: 7_000 }, 1, 2) == 2_000
+  expect site.flush_top(Process { ..process, max_width: 7_000 }, 2, 1) is none
+}
+
 test "a layer leaves a whole number of beads for those above it" {
   // The groove is 6 mm wide, and the cap has to be just 7.5 mm up, so the weld is 45 mm².
   process = Process {

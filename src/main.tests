@@ -172,6 +172,136 @@ test "an overlap is refused if the layer under the cap would pass the surface" w
   })
 }
 
+test "a layer gains beads where they'd be too wide" with scenarios {
+  arguments = "{fixed_layers} --thickness 10 --root-face 2 --gap 4 --min-area 12 --max-area 28 "
+    + "--max-width 6.5"
+  expected = """
+    Seam 1: 20 mm long in 10 mm plate, root face 2 mm, gap 4 ± 0 mm, bevels 45 ± 0°
+    Beads 12 to 28 mm², layers 3 to 3 mm thick (3 preferred), cap 1.5 to 3 mm high
+    Beads at most 6.5 mm wide
+
+    Beads per station (L1 is the root layer, and * marks a breakpoint)
+    station   at mm  gap mm  left °  right °  L1   L2   L3   L4   beads  least mm²  most mm²  cap mm
+          0   0.000   4.000   45.00    45.00   1    2    3    4      10      13.00     15.00   2.000
+          1  20.000   4.000   45.00    45.00   1    2    3    4      10      13.00     15.00   2.000
+
+    Breakpoints
+    None: each layer keeps its count.
+
+    """
+  expect_report(arguments, expected)
+}
+
+test "a bead may be exactly as wide as the limit" with scenarios {
+  arguments = "{fixed_layers} --thickness 10 --root-face 0 --gap 4 --min-area 18 --max-area 38 "
+    + "--max-width 10"
+  expected = """
+    Seam 1: 20 mm long in 10 mm plate, root face 0 mm, gap 4 ± 0 mm, bevels 45 ± 0°
+    Beads 18 to 38 mm², layers 3 to 3 mm thick (3 preferred), cap 1.5 to 3 mm high
+    Beads at most 10 mm wide
+
+    Beads per station (L1 is the root layer, and * marks a breakpoint)
+    station   at mm  gap mm  left °  right °  L1   L2   L3   L4   beads  least mm²  most mm²  cap mm
+          0   0.000   4.000   45.00    45.00   1    2    3    3       9      19.00     23.67   2.000
+          1  20.000   4.000   45.00    45.00   1    2    3    3       9      19.00     23.67   2.000
+
+    Breakpoints
+    None: each layer keeps its count.
+
+    """
+  expect_report(arguments, expected)
+}
+
+test "a cap's width includes its overlap" with scenarios {
+  arguments = "{fixed_layers} --thickness 7 --root-face 1 --gap 4 --min-area 15 --max-area 32 "
+    + "--cap-overlap 1.5 --max-width 9"
+  expected = """
+    Seam 1: 20 mm long in 7 mm plate, root face 1 mm, gap 4 ± 0 mm, bevels 45 ± 0°
+    Beads 15 to 32 mm², layers 3 to 3 mm thick (3 preferred), cap 1.5 to 3 mm high
+    Cap beads 15 to 32 mm², overlap 1.5 mm
+    Beads at most 9 mm wide
+
+    Beads per station (L1 is the root layer, and * marks a breakpoint)
+    station   at mm  gap mm  left °  right °  L1   L2   L3   beads  least mm²  most mm²  cap mm
+          0   0.000   4.000   45.00    45.00   1    2    3       6      16.00     17.67   2.000
+          1  20.000   4.000   45.00    45.00   1    2    3       6      16.00     17.67   2.000
+
+    Breakpoints
+    None: each layer keeps its count.
+
+    """
+  expect_report(arguments, expected)
+}
+
+test "a width limit works with a root pass, a cap range and an overlap" with scenarios {
+  arguments = "{fixed_layers} --thickness 10 --root-face 2 --gap 2 --min-area 10 --max-area 30 "
+    + "--root-min-area 6 --root-max-area 12 --cap-min-area 13 --cap-max-area 24 "
+    + "--cap-overlap 2 --max-width 6.5"
+  expected = """
+    Seam 1: 20 mm long in 10 mm plate, root face 2 mm, gap 2 ± 0 mm, bevels 45 ± 0°
+    Beads 10 to 30 mm², layers 3 to 3 mm thick (3 preferred), cap 1.5 to 3 mm high
+    Root pass 6 to 12 mm², 3 to 3 mm thick
+    Cap beads 13 to 24 mm², overlap 2 mm
+    Beads at most 6.5 mm wide
+
+    Beads per station (L1 is the root layer, and * marks a breakpoint)
+    station   at mm  gap mm  left °  right °  L1   L2   L3   L4   beads  least mm²  most mm²  cap mm
+          0   0.000   2.000   45.00    45.00   1    2    3    4      10       7.00     15.25   2.000
+          1  20.000   2.000   45.00    45.00   1    2    3    4      10       7.00     15.25   2.000
+
+    Breakpoints
+    None: each layer keeps its count.
+
+    """
+  expect_report(arguments, expected)
+}
+
+test "width has no say in whether a breakpoint is flush" with scenarios {
+  arguments = "--seed 109 --length 300 --spacing 100 --thickness 4.5 --gap 5 --gap-wander 1.5 "
+    + "--bevel 45 --bevel-wander 0 --min-layer 3 --max-layer 3 --min-area 16 "
+    + "--max-area 36 --max-width 11"
+  expected = """
+    Seam 109: 300 mm long in 4.5 mm plate, root face 1.5 mm, gap 5 ± 1.5 mm, bevels 45 ± 0°
+    Beads 16 to 36 mm², layers 3 to 3 mm thick (3 preferred), cap 1.5 to 3 mm high
+    Beads at most 11 mm wide
+
+    Beads per station (L1 is the root layer, and * marks a breakpoint)
+    station    at mm  gap mm  left °  right °  L1   L2   beads  least mm²  most mm²  cap mm
+          0    0.000   5.690   45.00    45.00   1    2       3      16.41     19.32   1.500
+          1  100.000   4.934   45.00    45.00   1    1*      2      17.05     30.55   1.500
+          2  200.000   4.938   45.00    45.00   1    1       2      17.06     30.56   1.500
+          3  300.000   5.496   45.00    45.00   1    2*      3      16.12     18.74   1.500
+
+    Breakpoints
+    layer  station    at mm  from  to  surface
+       L2        1  100.000     2   1     step
+       L2        3  300.000     1   2    flush
+
+    """
+  expect_report(arguments, expected)
+}
+
+test "the largest width limit leaves a plan as it was" with scenarios {
+  arguments = "{fixed_layers} --thickness 10 --root-face 2 --gap 2 --min-area 17 --max-area 22 "
+    + "--root-min-area 6 --root-max-area 9 --max-width 1000"
+  expected = """
+    Seam 1: 20 mm long in 10 mm plate, root face 2 mm, gap 2 ± 0 mm, bevels 45 ± 0°
+    Beads 17 to 22 mm², layers 3 to 3 mm thick (3 preferred), cap 1.5 to 3 mm high
+    Root pass 6 to 9 mm², 3 to 3 mm thick
+    Beads at most 1000 mm wide
+
+    Beads per station (L1 is the root layer, and * marks a breakpoint)
+    station   at mm  gap mm  left °  right °  L1   L2   L3   L4   beads  least mm²  most mm²  cap mm
+          0   0.000   2.000   45.00    45.00   1    1    2    3       7       7.00     21.00   2.000
+          1  20.000   2.000   45.00    45.00   1    1    2    3       7       7.00     21.00   2.000
+
+    Breakpoints
+    None: each layer keeps its count.
+
+    """
+  expect_report(arguments, expected)
+}
+
 // Runs the tool, and audits its output if it made a plan.
 fn run_audited(recipe: Recipe) -> CommandResult {
   ran = run_command("{recipe.arguments()} --csv beads.csv --svg plan.svg --all-sections")
@@ -509,6 +639,17 @@ test "any procedure gets a plan that keeps the rules, or a refusal and nothing e
   with_tool(() => expect_plan_or_refusal(procedure.added_to(drawn.recipe())))
 }
 
+type Widths = Int where 1 <= it <= 15_000
+
+test "any width limit gets a plan that keeps the rules, or a refusal and nothing else" (
+  drawn: AnyRecipe,
+  procedure: AnyProcedure?,
+  width: Widths,
+) with scenarios {
+  plain = Recipe { ..drawn.recipe(), max_width: F64(width) / 1_000.0 }
+  with_tool(() => expect_plan_or_refusal(procedure?.added_to(plain) else plain))
+}
+
 // Returns the gap and the bevels at each station, as they're printed.
 fn grooves_of(recipe: Recipe) -> List<Text> {
   rows = audit.lines_under(run_audited(recipe).stdout, "Beads per station")
@@ -677,6 +818,11 @@ const bad_procedures: List<(Text, Text)> = [
   ("--cap-min-area 13 --cap-max-area 12", "--cap-min-area is above --cap-max-area"),
   ("--cap-min-area 0 --cap-max-area 12", "--cap-min-area: must be above 0"),
   ("--cap-min-area 1 --cap-max-area 100000.01", "--cap-max-area: must be above 0, and at most"),
+  ("--max-width 0", "--max-width: must be above 0, and at most 1000"),
+  ("--max-width -1", "--max-width: must be above 0, and at most 1000"),
+  ("--max-width 1000.001", "--max-width: must be above 0, and at most 1000"),
+  ("--max-width 6.0001", "--max-width"),
+  ("--max-width wide", "--max-width"),
 ]
 
 test "a procedure that makes no sense is refused" with scenarios {

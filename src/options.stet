@@ -7,6 +7,7 @@ import ./units { Degrees, Millimeters, SquareMillimeters, area_step }
 type Along = Millimeters where 0 < it <= 1_000_000_000, "must be above 0, and at most 1000000000"
 type Across = Millimeters where 0 <= it <= 1_000, "must be from 0 to 1000"
 type Depth = Millimeters where 0 < it <= 1_000, "must be above 0, and at most 1000"
+type Width = Millimeters where 0 < it <= 1_000, "must be above 0, and at most 1000"
 type Bevel = Degrees where 0 <= it <= 80, "must be from 0 to 80"
 type BeadArea = SquareMillimeters where 0 < it <= 100_000, "must be above 0, and at most 100000"
 
@@ -24,6 +25,7 @@ pub data Options {
   bevel_wander: Bevel = 5,        // how far each bevel may stray, either way
   min_area: BeadArea = 16,        // the smallest bead's cross-section
   max_area: BeadArea = 22,        // the largest bead's cross-section
+  max_width: Width?,              // the widest that a bead may be at its top (no limit by default)
   layer: Depth = 3,               // the preferred thickness of a layer
   min_layer: Depth = 1.5,         // the thinnest that a layer may be
   max_layer: Depth = 6.5,         // the thickest that a layer may be
@@ -80,6 +82,7 @@ pub Options is cli.Cli {
   bevel_wander as "--bevel-wander DEGREES"
   min_area as "--min-area MM2"
   max_area as "--max-area MM2"
+  max_width as "--max-width MM"
   layer as "--layer MM"
   min_layer as "--min-layer MM"
   max_layer as "--max-layer MM"
@@ -120,6 +123,7 @@ pub fn Options.process(self) -> Process {
     max_reinforcement: @max_reinforcement.units,
     root: @root_pass(),
     cap_areas: bead_range(@cap_min_area, @cap_max_area),
+    max_width: @max_width.map(width => width.units),
   }
 }
 

@@ -1,9 +1,10 @@
 // What the welding process can do, and how the weld has to be finished.
 import ./beads { Count }
-import ./fit { AreaRange }
-import ./groove { Groove, Length }
+import ./fit { AreaRange, Band }
+import ./groove { Groove, Height, Length }
 
 pub type BeadArea = Int where 10_000 <= it <= 100_000_000_000
+pub type BeadWidth = Length where it >= 1
 pub type LayerThickness = Length where it >= 1
 
 // The areas that one bead may have.
@@ -37,6 +38,7 @@ pub data Process {
   max_reinforcement: Length,
   root: RootPass? = none,
   cap_areas: BeadRange? = none,  // The final layer's, if it has its own.
+  max_width: BeadWidth? = none,  // Between a bead's two top corners, in any layer.
 } where min_area <= max_area, min_layer <= layer <= max_layer, cap_height <= max_reinforcement
 
 // Returns the role of the layer at `index`, counting up from 0, in a weld of `layer_count` layers.
@@ -51,6 +53,18 @@ pub fn Process.areas(self, role: Role) -> BeadRange {
     :cap if @cap_areas is some(own) => own
     else => BeadRange { min_area: @min_area, max_area: @max_area }
   }
+}
+
+// Returns the fewest beads that are narrow enough for a layer that ends at `top`.
+pub fn Process.fewest_beads(self, groove: Groove, top: Height) -> Count {
+  limit = @max_width else return 1
+  max(groove.walls_at(top).width().ceil_div(limit), 1)
+}
+
+// Returns those of `tops` at which `count` beads are narrow enough, or none if there aren't any.
+pub fn Process.narrow_tops(self, groove: Groove, tops: Band, count: Count) -> Band? {
+  limit = @max_width else return tops
+  tops.no_wider_than(groove, count * limit)
 }
 
 // Returns the narrowest range that suits every bead in the top `layers` layers, which lie on

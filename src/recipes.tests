@@ -25,6 +25,7 @@ pub data Recipe {
   root_max_layer: F64? = none,
   cap_areas: (F64, F64)? = none,
   cap_overlap: F64 = 0.0,
+  max_width: F64? = none,
 }
 
 pub fn Recipe.arguments(self) -> Text {
@@ -45,6 +46,7 @@ pub fn Recipe.arguments(self) -> Text {
   }
 
   if @cap_overlap > 0.0 { words.add(" --cap-overlap {@cap_overlap}") }
+  if @max_width is some(limit) { words.add(" --max-width {limit}") }
   words
 }
 

@@ -39,6 +39,8 @@ pub fn heading(plan: Plan) -> List<Text> {
     lines.push("Cap beads {describe_areas(process.areas(:cap))}, overlap {short_mm(overlap)} mm")
   }
 
+  if process.max_width is some(limit) { lines.push("Beads at most {short_mm(limit)} mm wide") }
+
   lines
 }
 
