@@ -1,5 +1,6 @@
 // Works back from the cap, at one station, to find the heights from which the weld can be finished.
 // A layer that ends on one of those never leaves the layers above it stuck.
+import ./beads { Count }
 import ./fit { AreaRange, Band, Window, first_height_holding }
 import ./groove { Groove, Height, area_never_shrinks }
 import ./process { Process, Role, RootPass }
@@ -48,7 +49,8 @@ pub fn root_tops(groove: Groove, pass: RootPass, process: Process) -> Band? {
       == (pass.min_layer <= top <= pass.max_layer
         and groove.root_face <= top <= groove.thickness + process.max_reinforcement
         and (groove.overlap == 0 or top <= groove.thickness)
-        and pass.areas.min_area <= groove.area_below(top) <= pass.areas.max_area)
+        and pass.areas.min_area <= groove.area_below(top) <= pass.areas.max_area
+        and if process.max_width is some(limit) { groove.walls_at(top).width() <= limit })
   }
 
   proof area_never_shrinks(groove)
@@ -58,7 +60,9 @@ pub fn root_tops(groove: Groove, pass: RootPass, process: Process) -> Band? {
 
   lowest = first_height_holding(groove, low, high, pass.areas.min_area)
   too_high = first_height_holding(groove, low, high, pass.areas.max_area + 1)
-  if lowest < too_high { Band { low: lowest, high: too_high - 1 } } else { none }
+  if lowest >= too_high { return none }
+
+  process.narrow_tops(groove, Band { low: lowest, high: too_high - 1 }, 1)
 }
 
 // Returns whether just this many layers can fill the groove, from its root.
@@ -77,8 +81,27 @@ pub fn Footholds.within(self, window: Window, layers: Size) -> List<Band> {
   @bands[layers].filter(band => band.low <= window.high and band.high >= window.low)
 }
 
-// Returns the heights from which one layer of whole beads can end in `tops`.
+// Returns the heights from which one layer of whole beads, none too wide, can end in `tops`.
 fn bottoms_under(tops: Band, groove: Groove, role: Role, process: Process) -> List<Band> {
+  // The higher of the tops may need more beads, so take them in parts that each need as many.
+  var bottoms = List<Band>(), rest = tops
+  loop {
+    fewest = process.fewest_beads(groove, rest.low)
+    part = process.narrow_tops(groove, rest, fewest) else panic("enough beads fit the lowest top")
+    bottoms += bottoms_under_part(part, fewest, groove, role, process)
+    if part.high == rest.high { return bottoms }
+    rest.low = part.high + 1
+  }
+}
+
+// Returns the heights from which one layer of `fewest` beads or more can end in `tops`.
+fn bottoms_under_part(
+  tops: Band,
+  fewest: Count,
+  groove: Groove,
+  role: Role,
+  process: Process,
+) -> List<Band> {
   lowest = max(tops.low - process.max_layer, 0)
   highest = min(tops.high - process.min_layer, highest_under_cap(groove, process))
   if lowest > highest { return [] }
@@ -90,12 +113,13 @@ fn bottoms_under(tops: Band, groove: Groove, role: Role, process: Process) -> Li
   }
 
   if role.most_beads(groove) is some(most) {
+    if fewest > most { return [] }
     possible.most = min(possible.most, most * areas.max_area)
   }
 
   // A groove never narrows toward its top. So a layer of a given thickness is larger if it starts
   // higher up, and one with a given top is smaller. Each test below thus changes its answer once.
-  areas.whole_bead_areas(possible).filter_map(allowed => {
+  areas.whole_bead_areas(possible, fewest).filter_map(allowed => {
     low = lowest + (highest + 1 - lowest).partition_point(rise => {
       bottom = lowest + rise
       thickest = bottom + process.max_layer

@@ -1,3 +1,4 @@
+import ./model
 import ./process { BeadRange }
 import ./samples { arc_process, root_pass }
 
@@ -34,6 +35,15 @@ test "a root pass has to end on a foothold, and counts as a layer" {
   expect not Footholds.new(square, Process { ..tight, root: between }).allow(each(0..7))
 }
 
+test "a root pass can't end where its one bead would be too wide" {
+  // The groove is 4 mm wide at the underside, and 1 mm wider for each millimeter of height.
+  groove = Groove { ..square, gap: 4_000, left_slope: 100_000 }
+  root = RootPass { ..root_pass, areas: BeadRange { min_area: 6_000_000, max_area: 30_000_000 } }
+  expect root_tops(groove, root, Process { ..tight, max_width: 7_000 })
+    == Band { low: 2_000, high: 3_000 }
+  expect root_tops(groove, root, Process { ..tight, max_width: 5_999 }) is none
+}
+
 test "bands are joined just if no height lies between them" {
   bands = [(12, 20), (0, 9), (1, 2), (10, 10)].map(((low, high)) => Band { low, high })
   expect merged(bands) == [Band { low: 0, high: 10 }, Band { low: 12, high: 20 }]
@@ -57,7 +67,7 @@ fn Footholds.has_one_layer_up(
     (process.areas(if layers == 1 { :cap } else { :fill }), groove.walls_at(groove.thickness))
   for top in bottom + process.min_layer..=bottom + process.max_layer {
     area = groove.area_between(bottom, top)
-    beads = max(area.ceil_div(areas.max_area), 1)
+    beads = max(area.ceil_div(areas.max_area), model.beads_for_width(groove, top, process))
     if layers == 1 and beads * groove.overlap > mouth.width() { continue }
     if beads * areas.min_area <= area and @has(layers - 1, top) { return true }
   }
@@ -72,6 +82,7 @@ test "a height is a foothold just if a layer leads from it to another" (
   limits: [Steps; 5],
   cap: [Steps; 2]?,
   overlap: Steps?,
+  width: Steps?,
   anywhere: u16,
 ) {
   groove = Groove {
@@ -95,6 +106,7 @@ test "a height is a foothold just if a layer leads from it to another" (
       min_area: 1_000_000 * (4 + steps[0]),
       max_area: 1_000_000 * (5 + steps[0]) + 500_000 * steps[1],
     }),
+    max_width: width.map(steps => 2_500 + 700 * steps),
   }
 
   footholds = Footholds.new(groove, process)

@@ -7,9 +7,18 @@ import ./seam { Seam }
 // finds is real.
 const step = 100
 
-// Returns the fewest beads in this range that fill an area, or none if no number does.
-fn fewest_beads(area: Int, range: BeadRange) -> Int? {
-  beads = max(area.ceil_div(range.max_area), 1)
+// Returns the fewest beads that a layer can be split into, if it ends at this height.
+pub fn beads_for_width(groove: Groove, top: Int, process: Process) -> Int {
+  limit = process.max_width else return 1
+  var beads = 1
+  while groove.walls_at(top).width() > beads * limit { beads += 1 }
+  beads
+}
+
+// Returns the fewest beads in this range that fill an area, from `least` up, or none if no number
+// does.
+fn fewest_beads(area: Int, range: BeadRange, least: Int) -> Int? {
+  beads = max(area.ceil_div(range.max_area), least)
   if beads * range.min_area <= area { beads } else { none }
 }
 
@@ -20,6 +29,7 @@ pub fn is_root_top(groove: Groove, top: Int, process: Process) -> Bool {
     and groove.root_face <= top <= groove.thickness + process.max_reinforcement
     and (groove.overlap == 0 or top <= groove.thickness)
     and pass.areas.min_area <= groove.area_below(top) <= pass.areas.max_area
+    and beads_for_width(groove, top, process) == 1
 }
 
 // Returns the numbers of layers that can fill this groove, as a bit for each.
@@ -39,10 +49,16 @@ pub fn possible_layer_counts(groove: Groove, process: Process) -> u64 {
 
     can_be_fill = groove.overlap == 0 or top * step <= groove.thickness
     can_be_cap = top * step >= groove.thickness + process.cap_height
+    least = beads_for_width(groove, top * step, process)
     for bottom in max(top - process.max_layer / step, 0)..=top - process.min_layer.ceil_div(step) {
       area = areas[top] - areas[bottom]
-      if can_be_fill and fewest_beads(area, fill) is not none { ways[top] |= ways[bottom] << 1 }
-      if can_be_cap and fewest_beads(area, cap) is some(beads) and beads * groove.overlap <= mouth {
+      if can_be_fill and fewest_beads(area, fill, least) is not none {
+        ways[top] |= ways[bottom] << 1
+      }
+
+      if can_be_cap
+          and fewest_beads(area, cap, least) is some(beads)
+          and beads * groove.overlap <= mouth {
         to_cap |= ways[bottom] << 1
       }
     }

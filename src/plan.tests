@@ -135,11 +135,19 @@ fn tight_procedure(edit rng: random.Rng) -> (Seam, Process) {
   )
 }
 
-// Returns twenty recipes that only have the plain options, and twenty that may have any.
+// Returns a tight procedure with a limit on a bead's width.
+fn narrow_procedure(edit rng: random.Rng) -> (Seam, Process) {
+  (generated, process) = tight_procedure(edit rng)
+  (generated, Process { ..process, max_width: 3_000 + 250 * rng.below(36) })
+}
+
+// Returns twenty recipes that only have the plain options, twenty that may have settings for the
+// root and the cap, and twenty that limit the width too.
 fn tight_recipes(seed: u64) -> List<(Seam, Process)> {
   var rng = random.new(seed), recipes = List<(Seam, Process)>()
   for _ in 0..20 { recipes.push(tight_recipe(edit rng)) }
   for _ in 0..20 { recipes.push(tight_procedure(edit rng)) }
+  for _ in 0..20 { recipes.push(narrow_procedure(edit rng)) }
   recipes
 }
 

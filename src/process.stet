@@ -91,11 +91,11 @@ pub fn BeadRange.layer_areas(self, before: Count, after: Count) -> AreaRange {
   AreaRange { least: max(before, after) * @min_area, most: min(before, after) * @max_area }
 }
 
-// Returns the ranges of area that some number of beads can fill, as far as they reach into
+// Returns the ranges of area that `fewest` beads or more can fill, as far as they reach into
 // `possible`.
-pub fn BeadRange.whole_bead_areas(self, possible: AreaRange) -> List<AreaRange> {
+pub fn BeadRange.whole_bead_areas(self, possible: AreaRange, fewest: Count) -> List<AreaRange> {
   var ranges = List<AreaRange>()
-  for count in max(possible.least.ceil_div(@max_area), 1)..=possible.most / @min_area {
+  for count in max(possible.least.ceil_div(@max_area), fewest)..=possible.most / @min_area {
     // Once a count's range meets the next one's, so do all the later ones.
     if count * @max_area >= (count + 1) * @min_area {
       ranges.push(AreaRange { least: count * @min_area, most: possible.most })
