@@ -624,6 +624,7 @@ fn expect_plan_or_refusal(recipe: Recipe) {
   } else {
     expect ran.exit_code == 1 and ran.stderr.starts_with("groovefill: found no plan: ")
     expect ran.stdout == "" and read_file("beads.csv") is none and read_file("plan.svg") is none
+    expect ran.stderr.contains("--max-width") == (recipe.max_width is not none)
   }
 }
 
@@ -748,26 +749,26 @@ test "a refusal names the place that can't be filled" with scenarios {
   })
 }
 
-test "a refusal says if the stations need different numbers of layers" with scenarios {
-  // Each station can be filled, but the first only with three layers, and the last only with four.
-  recipe = Recipe {
-    seed: 9,
-    length: 400.0,
-    spacing: 50.0,
-    thickness: 11.0,
-    gap_wander: 0.5,
-    bevel: 0.0,
-    bevel_wander: 0.0,
-    min_area: 14.0,
-    max_area: 17.0,
-    min_layer: 2.0,
-    max_layer: 4.0,
-    cap_height: 1.0,
-    max_reinforcement: 2.5,
-  }
+// Each station can be filled, but the first only with three layers, and the last only with four.
+const layers_differ = Recipe {
+  seed: 9,
+  length: 400.0,
+  spacing: 50.0,
+  thickness: 11.0,
+  gap_wander: 0.5,
+  bevel: 0.0,
+  bevel_wander: 0.0,
+  min_area: 14.0,
+  max_area: 17.0,
+  min_layer: 2.0,
+  max_layer: 4.0,
+  cap_height: 1.0,
+  max_reinforcement: 2.5,
+}
 
+test "a refusal says if the stations need different numbers of layers" with scenarios {
   with_tool(() => {
-    expect run_audited(recipe).stderr
+    expect run_audited(layers_differ).stderr
       .contains("no one number of layers fills the groove all the way from 0 to 400 mm")
   })
 }
@@ -782,6 +783,60 @@ test "a refusal says if the range of areas is too narrow to search" with scenari
     exact_cap = run_command("--cap-min-area 12 --cap-max-area 12")
     expect exact_cap.exit_code == 1
     expect exact_cap.stderr.contains("--cap-min-area and --cap-max-area, are too close together")
+  })
+}
+
+test "a groove whose beads can't be narrow enough is refused" with scenarios {
+  with_tool(() => {
+    // The groove is 6 mm wide, and two beads side by side would be over 5.3 mm high.
+    two_layers = "{square} --max-layer 5"
+    expect run_command("{two_layers} --max-width 6").exit_code == 0
+    expect run_command("{two_layers} --max-width 5.999") == CommandResult {
+      exit_code: 1,
+      stderr: "groovefill: found no plan: no layers of whole beads fill the groove at 0 mm along "
+        + "the seam. Try a wider range of areas, smaller beads or a wider range of layer "
+        + "thickness, or a larger --max-width\n",
+    }
+  })
+}
+
+test "a root pass that would be too wide is refused, and not split" with scenarios {
+  // The gap is widest at the first station, where it's 5.690 mm.
+  recipe = "--seed 109 --length 300 --spacing 100 --thickness 12 --root-face 3 --gap 5 "
+    + "--gap-wander 1.5 --min-area 5 --root-min-area 5 --root-max-area 30"
+  with_tool(() => {
+    expect run_command("{recipe} --max-width 5.69").exit_code == 0
+
+    ran = run_command("{recipe} --max-width 5.689")
+    expect ran.exit_code == 1 and ran.stderr.contains("root pass at 0 mm along the seam")
+  })
+}
+
+test "a cap doesn't get more beads than its overlap allows, to keep them narrow" with scenarios {
+  // The mouth is 6 mm wide and the cap 12 mm, in two beads at most.
+  recipe = "{square} --min-area 3 --max-area 40 --cap-overlap 3"
+  with_tool(() => {
+    expect run_command("{recipe} --max-width 6").exit_code == 0
+    expect run_command("{recipe} --max-width 5.999").exit_code == 1
+  })
+}
+
+test "each kind of refusal names --max-width just if it's given" with scenarios {
+  (arguments, reason) = each(
+    ("{square} --min-layer 5 --layer 5 --max-layer 5", "no whole number of layers"),
+    ("{square} --min-layer 5 --layer 5 --max-layer 5 --cap-overlap 1", "as --cap-overlap needs"),
+    ("--root-min-area 90 --root-max-area 99", "root pass"),
+    ("{square} --min-area 60 --max-area 70", "no layers of whole beads"),
+    (layers_differ.arguments(), "no one number of layers"),
+    ("--min-area 100 --max-area 100.01 --gap 60", "too close together"),
+  )
+
+  with_tool(() => {
+    (plain, limited) = (run_command(arguments), run_command("{arguments} --max-width 1000"))
+    expect plain.stderr.contains(reason) and not plain.stderr.contains("--max-width")
+    expect limited.exit_code == 1 and limited.stdout == ""
+    expect limited.stderr.starts_with(plain.stderr.trim())
+      and limited.stderr.contains("--max-width")
   })
 }
 

@@ -115,6 +115,16 @@ pub fn text(plan: Plan) -> Text {
 
 // Says why there's no plan, and what to change.
 pub fn explain(failure: NoPlan, joint: Joint, process: Process) -> Text {
+  advice = reason_and_advice(failure, joint, process)
+  if process.max_width is none { return advice }
+
+  match failure {
+    :layers_miss_cap => "{advice}, since a larger --max-width alone won't help"
+    else => "{advice}, or a larger --max-width"
+  }
+}
+
+fn reason_and_advice(failure: NoPlan, joint: Joint, process: Process) -> Text {
   widen = if joint.cap_overlap > 0 {
     "Try a wider range of areas, a smaller --cap-overlap or a wider range of layer thickness"
   } else {
