@@ -42,6 +42,10 @@
 - The number of layers is the same all along a seam. It's the one that would end nearest the cap
   height if each layer were `--layer` thick, among those that the first search can plan, or else
   among those that the second can. A root pass counts as `--layer` thick too.
+- With `--max-width`, the first search leaves until last any number of layers that would make the
+  upper ones too thin for narrow beads. A fill layer aims high enough for the count that its widest
+  station needs to fit at its narrowest, or to be mid-sized on average, unless no allowed thickness
+  fits it at the narrowest. So a limit can change a plan whose beads were just within it already.
 - `--layer` only picks that number. The heights then aim for mid-sized beads, in a root pass too.
 - Heights are whole micrometers, so a plan can be missed where the range of areas is narrower than
   a slice of a bead that's one micrometer high. A range's two ends in practice have to differ.

@@ -72,6 +72,15 @@ fn Family.procedure(self, seed: u64) -> (Joint, Process) {
   (Joint { ..joint, cap_overlap }, procedure)
 }
 
+// Returns the recipe, or for an odd seed the procedure, with a limit on a bead's width. A mid-sized
+// bead of that width is 1.5 to 3.5 mm thick.
+fn Family.limited(self, seed: u64) -> (Joint, Process) {
+  (joint, process) = if seed % 2 == 0 { @recipe(seed) } else { @procedure(seed) }
+  var rng = random.new(seed + 2_000)
+  max_width = process.areas(:fill).middle_area() / (1_500 + rng.below(2_001))
+  (joint, Process { ..process, max_width })
+}
+
 data Census {
   planned: Int = 0,
   missed: List<Int> = [],  // The seeds that were refused, though the model found a plan.
@@ -102,19 +111,19 @@ fn census(recipe_for: fn(u64) -> (Joint, Process)) -> Census {
   tally
 }
 
-test "the default recipe" {
-  joint = Joint {
-    ..samples.joint,
-    length: 2_000_000,
-    spacing: 20_000,
-    wavelength: 600_000,
-    gap: 4_000,
-    gap_wander: 2_000,
-    bevel: 2_500,
-    bevel_wander: 500,
-  }
+const default_joint = Joint {
+  ..samples.joint,
+  length: 2_000_000,
+  spacing: 20_000,
+  wavelength: 600_000,
+  gap: 4_000,
+  gap_wander: 2_000,
+  bevel: 2_500,
+  bevel_wander: 500,
+}
 
-  expect census(_ => (joint, samples.arc_process))
+test "the default recipe" {
+  expect census(_ => (default_joint, samples.arc_process))
     == Census { planned: 250, missed: [], layers: 2_250, breakpoints: 723, steps: 0 }
 }
 
@@ -156,4 +165,29 @@ test "narrow grooves, with settings for the root and the cap" {
 test "square grooves, with settings for the root and the cap" {
   expect census(seed => Family.square.procedure(seed))
     == Census { planned: 194, missed: [], layers: 560, breakpoints: 285, steps: 158 }
+}
+
+test "the default recipe, with beads at most 8 mm wide" {
+  expect census(_ => (default_joint, Process { ..samples.arc_process, max_width: 8_000 }))
+    == Census { planned: 250, missed: [], layers: 1_907, breakpoints: 1_139, steps: 0 }
+}
+
+test "thin plates, with a limit on the width" {
+  expect census(seed => Family.thin.limited(seed))
+    == Census { planned: 156, missed: [], layers: 383, breakpoints: 104, steps: 56 }
+}
+
+test "thick plates, with a limit on the width" {
+  expect census(seed => Family.thick.limited(seed))
+    == Census { planned: 186, missed: [], layers: 1_034, breakpoints: 210, steps: 28 }
+}
+
+test "narrow grooves, with a limit on the width" {
+  expect census(seed => Family.narrow.limited(seed))
+    == Census { planned: 141, missed: [], layers: 950, breakpoints: 677, steps: 254 }
+}
+
+test "square grooves, with a limit on the width" {
+  expect census(seed => Family.square.limited(seed))
+    == Census { planned: 113, missed: [], layers: 288, breakpoints: 239, steps: 112 }
 }

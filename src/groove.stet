@@ -6,7 +6,8 @@
 
 // The ranges below are as wide as exact arithmetic in an Int allows.
 pub type Length = Int where 0 <= it <= 1_000_000
-pub type Height = Int where 0 <= it <= 2_000_000  // A plate and its reinforcement.
+pub const max_height = 2_000_000  // A plate and its reinforcement.
+pub type Height = Int where 0 <= it <= max_height
 pub type Area = Int where 0 <= it <= 100_000_000_000_000
 
 // How far a bevel leans outward while it rises by `slope_rise`. The limit is a little over 80°.

@@ -1,6 +1,6 @@
 // Decides how many layers to try, and how high each one should come.
 import ./fit { Window, first_height_holding }
-import ./groove { Groove, Height }
+import ./groove { Groove, Height, max_height }
 import ./process { Process, Role }
 import ./seam { Station }
 
@@ -120,6 +120,71 @@ pub fn level(
   count = if role is :root(_) { 1 } else { even_count }
   top = first_height_holding(average, bottom, cap, average.area_below(bottom) + count * middle)
   if layers_above == 1 { max(top, cap_start) } else { top }
+}
+
+// Returns the level, raised if the width limit calls for more beads than it has room for. Otherwise
+// the count would have to follow the groove's width. The count that the widest station needs should
+// fit at the narrowest too, or at least be mid-sized in the average groove.
+pub fn raised_for_width(
+  level: Int,
+  stations: [Station],
+  average: Groove,
+  bottom: Height,
+  role: Role,
+  process: Process,
+) -> Int {
+  if process.max_width is none or role is :root(_) { return level }
+
+  narrowest =
+    stations.min_by(each => each.groove.walls_at(bottom).width()) else panic("a seam has stations")
+  widest =
+    stations.max_by(each => each.groove.walls_at(bottom).width()) else panic("a seam has stations")
+
+  // A higher top is wider, so it may call for more beads again.
+  (areas, thickest) = (process.areas(role), min(bottom + process.max_layer, max_height))
+  var top = level
+  while top < thickest {
+    count = process.fewest_beads(widest.groove, top)
+    all_fit = top_holding(narrowest.groove, bottom, thickest, count * areas.min_area)
+    needed = min(all_fit, top_holding(average, bottom, thickest, count * areas.middle_area()))
+    if count == 1 or needed <= top { break }
+
+    // The narrowest station can't have this many at any height, so reaching for them makes steps.
+    if all_fit > thickest { break }
+    top = needed
+  }
+
+  top
+}
+
+// Returns the lowest top up to `high` that gives a layer this area, or `high + 1` if there's none.
+fn top_holding(groove: Groove, bottom: Height, high: Height, area: Int) -> Int {
+  first_height_holding(groove, bottom, high, groove.area_below(bottom) + area)
+}
+
+// Returns whether this many layers can each come as high as the width limit calls for. With more,
+// the upper ones are too thin for narrow beads, and get stuck or have steps.
+pub fn has_room_for_width(
+  stations: [Station],
+  average: Groove,
+  layer_count: Int,
+  process: Process,
+) -> Bool {
+  if process.max_width is none { return true }
+
+  cap_start = lowest_cap_start(stations, process)
+  var bottom: Height = 0
+  for index in 0..layer_count {
+    (role, layers_above) = (process.role(index, layer_count), layer_count - index - 1)
+    usual = level(average, bottom, role, layers_above, process, cap_start)
+    raised = raised_for_width(usual, stations, average, bottom, role, process)
+    room = window(average, bottom, raised, role, layers_above, process)
+      else panic("each layer leaves room for those above it")
+    if raised > max(usual, room.high) { return false }
+    bottom = room.aim
+  }
+
+  true
 }
 
 // Returns the tops that give a layer an allowed thickness, and from which `layers_above` more can

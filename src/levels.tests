@@ -60,3 +60,39 @@ test "with an overlap, the layers under the cap share the height up to the surfa
   // No cap is thick enough to reach its height from the surface.
   expect layer_counts(lapped, Process { ..tall_cap, cap_height: 6_501 }).is_empty()
 }
+
+fn square_stations(gaps: [Int]) -> List<Station> {
+  gaps.map(gap => Station {
+    position: 0,
+    left_bevel: 0,
+    right_bevel: 0,
+    groove: Groove { ..plate(10_000), gap },
+  })
+}
+
+// Returns the level for a layer that would otherwise be 2 mm high, in a gap that averages 20 mm.
+fn level_within(max_width: Int, gaps: [Int]) -> Int {
+  average = Groove { ..plate(10_000), gap: 20_000 }
+  raised_for_width(2_000, square_stations(gaps), average, 0, :fill, Process {
+    ..arc_process,
+    max_width,
+  })
+}
+
+test "a level rises until the widest station's count fits all along, or is mid-sized" {
+  // Two beads have room already. Three need 48 mm² at the narrowest, or 57 mm² on average.
+  expect level_within(12_000, [16_000, 24_000]) == 2_000
+  expect level_within(11_999, [19_200, 24_000]) == 2_500
+  expect level_within(11_999, [16_000, 24_000]) == 2_850
+
+  // In a gap of 7 mm, they'd be thicker than a layer may be.
+  expect level_within(11_999, [7_000, 24_000]) == 2_000
+}
+
+test "a number of layers has room just if each can be thick enough for narrow beads" {
+  // Four beads in a 20 mm gap are at least 3.2 mm thick, and the weld is at most 13 mm high.
+  (stations, process) = (square_stations([20_000]), Process { ..arc_process, max_width: 5_000 })
+  expect has_room_for_width(stations, stations[0].groove, 4, process)
+  expect not has_room_for_width(stations, stations[0].groove, 5, process)
+  expect has_room_for_width(stations, stations[0].groove, 5, arc_process)
+}

@@ -419,6 +419,7 @@ test "the largest joint that's allowed keeps the rules" with scenarios {
     max_layer: 1_000.0,
     cap_height: 1_000.0,
     max_reinforcement: 1_000.0,
+    max_width: each(none, 1_000.0),
   }
 
   with_tool(() => { expect run_audited(recipe).exit_code == 0 })
@@ -529,6 +530,28 @@ test "the README's procedure keeps the rules, and has no steps" with scenarios {
     cap_areas: (11.0, 14.0),
     cap_overlap: 1.5,
   }
+
+  with_tool(() => {
+    ran = run_audited(recipe)
+    expect ran.exit_code == 0 and not ran.stdout.contains(" step\n")
+  })
+}
+
+test "the README's 40 mm plate at 12 mm, and the default at 8 mm, have plans with no steps"
+    with scenarios {
+  usual = Recipe { seed: each(1, 2, 3), length: 2_000.0, spacing: 20.0 }
+  recipe = each(
+    Recipe { ..usual, max_width: 8.0 },
+    Recipe {
+      ..usual,
+      thickness: 40.0,
+      bevel: 20.0,
+      gap: 5.0,
+      min_area: 25.0,
+      max_area: 35.0,
+      max_width: 12.0,
+    },
+  )
 
   with_tool(() => {
     ran = run_audited(recipe)

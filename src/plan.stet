@@ -121,16 +121,28 @@ pub fn Plan.new(take seam: Seam, process: Process) -> Plan uses nothing {
     fail NoPlan.layers_miss_cap
   }
 
-  // The quick search suits most seams. It comes first, so that their seeds keep their plans.
-  has_cap_limits = process.cap_areas is not none or seam.joint.cap_overlap > 0
-  for tried, layer_count in layer_counts {
-    layers = stack(seam, layer_count, process, footholds: none) catch _ {
-      // A cap that never fits is only met at the top of each stack, so look for a refusal first.
-      if tried == 0 and has_cap_limits { _ = survey(seam, layer_counts, process) }
-      continue
-    }
+  // The quick search suits most seams. It comes first, so that their seeds keep their plans. It
+  // leaves until last any number of layers that has too little room for narrow beads.
+  has_width_limit = process.max_width is not none
+  var needs_survey = has_width_limit or process.cap_areas is not none or seam.joint.cap_overlap > 0
+  average = average_groove(seam.stations)
+  var possible = copy layer_counts
+  for is_roomy in [true, false] {
+    for layer_count in layer_counts {
+      if has_width_limit and not possible.has(layer_count) { continue }
+      if levels.has_room_for_width(seam.stations, average, layer_count, process) != is_roomy {
+        continue
+      }
 
-    return Plan { seam, process, layers }
+      layers = stack(seam, layer_count, process, footholds: none) catch _ {
+        // These limits may only be met at the top of each stack, so first see what's possible.
+        if needs_survey { possible = survey(seam, layer_counts, process).1 }
+        needs_survey = false
+        continue
+      }
+
+      return Plan { seam, process, layers }
+    }
   }
 
   // It can lay a layer that leaves those above it stuck, which keeping to the footholds rules out.
@@ -254,8 +266,11 @@ fn sites_on(
 
   average_bottom = bottoms.sum() / bottoms.size
   cap_start = levels.lowest_cap_start(stations, process)
-  level =
-    levels.level(average_groove(stations), average_bottom, role, layers_above, process, cap_start)
+  average = average_groove(stations)
+  var level = levels.level(average, average_bottom, role, layers_above, process, cap_start)
+  if role is :fill {
+    level = levels.raised_for_width(level, stations, average, average_bottom, role, process)
+  }
 
   List.filled_by(stations.size, index => {
     (groove, bottom) = (stations[index].groove, bottoms[index])

@@ -207,3 +207,11 @@ test "a cap range that's the same as the others changes nothing" (seed: u64) {
   expected = Plan.new(generated, plain).layers catch _ { [] }
   expect (Plan.new(generated, same).layers catch _ { [] }) == expected
 }
+
+test "a width limit that no groove reaches changes nothing" (seed: u64) {
+  var rng = random.new(seed)
+  (generated, plain) = tight_procedure(edit rng)
+  expected = Plan.new(generated, plain).layers catch _ { [] }
+  expect (Plan.new(generated, Process { ..plain, max_width: 1_000_000 }).layers catch _ { [] })
+    == expected
+}
