@@ -1,5 +1,5 @@
 // Finds how high a layer has to be, at one station, for its beads to have an allowed area.
-import ./groove { Area, Groove, Height, area_never_shrinks }
+import ./groove { Area, Groove, Height, area_never_shrinks, width_never_shrinks }
 
 // The heights that a layer's top may have at one station, and the one that it should be nearest.
 pub data Window { low: Height, aim: Height, high: Height } where low <= aim <= high
@@ -10,11 +10,20 @@ pub data Band { low: Height, high: Height } where low <= high
 // Returns those of the heights at which the walls are at most `width` apart, or none if there
 // aren't any. A groove never narrows toward its top, so they're the lowest ones.
 pub fn Band.no_wider_than(self, groove: Groove, width: Int) -> Band? {
+  claim every height: Height {
+    (result is some(part) and part.low <= height <= part.high)
+      == (@low <= height <= @high and groove.walls_at(height).width() <= width)
+  }
+
+  proof width_never_shrinks(groove)
   if groove.walls_at(@high).width() <= width { return self }
   if groove.walls_at(@low).width() > width { return none }
 
   var narrow = @low, wide = @high
   while narrow + 1 < wide {
+    invariant @low <= narrow < wide <= @high
+    invariant groove.walls_at(narrow).width() <= width < groove.walls_at(wide).width()
+
     middle = (narrow + wide) / 2
     if groove.walls_at(middle).width() <= width { narrow = middle } else { wide = middle }
   }

@@ -143,6 +143,17 @@ pub proof fn area_never_shrinks(groove: Groove) {
   }
 }
 
+// So does the search for the heights at which beads are narrow enough.
+pub proof fn width_never_shrinks(groove: Groove) {
+  claim every low: Height {
+    every high: Height {
+      if low <= high {
+        groove.walls_at(low).width() <= groove.walls_at(high).width()
+      }
+    }
+  }
+}
+
 proof fn walls_enclose_exact_area(groove: Groove, bottom: Height, top: Height) {
   require bottom <= top
   decreases top

@@ -26,6 +26,7 @@ pub fn Site.flush_top(self, process: Process, before: Count, after: Count) -> He
     @window.low <= top <= @window.high
       and is_in_range(@groove, Fill { bottom: @bottom, top, count: after }, process.areas(@role))
       and may_have(@groove, @role, after)
+      and is_narrow_enough(@groove, top, after, process)
   }
 
   if @role.most_beads(@groove) is some(most) and after > most { return none }
@@ -101,6 +102,12 @@ pub spec fn is_in_range(groove: Groove, fill: Fill, areas: BeadRange) -> Bool {
   fill.count * areas.min_area <= area <= fill.count * areas.max_area
 }
 
+// Says that an exactly equal share of the width at a layer's top is within the limit, if any.
+pub spec fn is_narrow_enough(groove: Groove, top: Height, count: Int, process: Process) -> Bool {
+  walls = groove.walls_at(top)
+  if process.max_width is some(limit) { walls.right - walls.left <= count * limit }
+}
+
 // Says that a layer with this role may have this many beads.
 pub spec fn may_have(groove: Groove, role: Role, count: Int) -> Bool {
   mouth = groove.walls_at(groove.thickness)
@@ -121,6 +128,7 @@ pub fn Layer.lay(sites: [Site], counts: [Count], process: Process) -> Layer? {
         and sites[index].window.low <= fill.top <= sites[index].window.high
         and is_in_range(sites[index].groove, fill, process.areas(sites[index].role))
         and may_have(sites[index].groove, sites[index].role, fill.count)
+        and is_narrow_enough(sites[index].groove, fill.top, fill.count, process)
     }
   }
 

@@ -2,10 +2,10 @@
 import ./beads { Fill, lanes }
 import ./counts
 import ./footholds { Footholds, root_tops }
-import ./groove { Groove, Height }
-import ./layer { Breakpoint, Layer, Site, is_in_range, may_have }
+import ./groove { Groove, Height, width_never_shrinks }
+import ./layer { Breakpoint, Layer, Site, is_in_range, is_narrow_enough, may_have }
 import ./levels { may_span }
-import ./process { Process, Role, RootPass }
+import ./process { BeadWidth, Process, Role, RootPass }
 import ./seam { Seam, Station }
 
 pub type Plan {
@@ -40,6 +40,7 @@ pub spec fn keeps_to_process(
   layer.fills.size == stations.size and every index, fill in layer.fills {
     is_in_range(stations[index].groove, fill, process.areas(role))
       and may_have(stations[index].groove, role, fill.count)
+      and is_narrow_enough(stations[index].groove, fill.top, fill.count, process)
       and may_span(stations[index].groove, role, fill.bottom, fill.top, process)
       and fill.top <= stations[index].groove.thickness + process.max_reinforcement
       and if stations[index].groove.overlap > 0 and role is not :cap {
@@ -101,6 +102,25 @@ pub proof fn cap_covers_both_overlaps(plan: Plan, station: Size) {
     lanes(groove, height, cap.count)[0].left == mouth.left - joint.cap_overlap
       and lanes(groove, height, cap.count)[cap.count - 1].right == mouth.right + joint.cap_overlap
   }
+}
+
+// No bead is wider than the limit between its two top corners, as they're rounded for the CSV. Nor
+// is it any wider lower down.
+pub proof fn no_bead_is_too_wide(
+  plan: Plan,
+  limit: BeadWidth,
+  layer: Size,
+  station: Size,
+  height: Height,
+) {
+  require plan.process.max_width == limit
+  require layer < plan.layers.size, station < plan.seam.stations.size
+  require height <= plan.layers[layer].fills[station].top
+
+  spec (groove, fill) = (plan.seam.stations[station].groove, plan.layers[layer].fills[station])
+  claim every bead in lanes(groove, height, fill.count) { bead.right - bead.left <= limit }
+
+  width_never_shrinks(groove)
 }
 
 pub type NoPlan =

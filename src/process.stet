@@ -57,6 +57,11 @@ pub fn Process.areas(self, role: Role) -> BeadRange {
 
 // Returns the fewest beads that are narrow enough for a layer that ends at `top`.
 pub fn Process.fewest_beads(self, groove: Groove, top: Height) -> Count {
+  claim every count: Count {
+    (count >= result)
+      == if @max_width is some(limit) { groove.walls_at(top).width() <= count * limit }
+  }
+
   limit = @max_width else return 1
   max(groove.walls_at(top).width().ceil_div(limit), 1)
 }
