@@ -47,3 +47,20 @@ code=0
 timeout 60 "$PROGRAM" --thickness 600 --cap-overlap 20 2> refusal || code=$?
 test "$code" -eq 1
 grep -q 'at 0 mm along the seam' refusal
+
+# The long seam again, with a limit on the width. Offsets are compared in micrometers.
+"$PROGRAM" --length 20000 --spacing 10 --thickness 100 --max-width 7 --csv beads.csv > table.txt
+
+awk -F, '
+  function wrong(rule) { print "line " NR ": " rule; failed = 1; exit 1 }
+
+  NR == 1 { next }
+  ($15 - $14) * 1000 > 7000.5 { wrong("the bead is too wide") }
+  $9 < 16 || $9 > 22 { wrong("the area is out of range") }
+  { station = $1 }
+  END { if (failed) exit 1; if (station != 2000) wrong("stations are missing") }
+' beads.csv
+
+# The thickest plate is planned without stacking every number of layers that the limit rules out.
+timeout 60 "$PROGRAM" --thickness 1000 --gap 8 --max-width 5 > table.txt
+grep -q '^Beads at most 5 mm wide$' table.txt
