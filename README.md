@@ -33,6 +33,20 @@ The three settings work alone or together.
   below the surface, and the cap's count times the overlap is at most the mouth's width, so that
   each bead stays in one piece. It needs a `--cap-height` above 0.
 
+## Limiting a bead's width
+`--max-width` limits how wide any bead may be woven. There's no limit by default. The 40 mm example
+above has beads up to 16.7 mm wide, and this holds them to 12 mm:
+
+    out/groovefill --thickness 40 --bevel 20 --gap 5 --min-area 25 --max-area 35 --max-width 12
+
+A bead's width is measured at the top of its layer, between its two top corners in the CSV, so a
+cap's includes any overlap. A bead of exactly the limit is allowed. A layer gets more beads where
+they'd be too wide. Narrow beads have to be thicker to keep their area, so the plan often has fewer
+layers than `--layer` would give it.
+
+A root pass is still one bead, and an overlap still limits the cap's count. If either would need
+more beads, the seam is refused. Width has no say in whether a breakpoint is `flush` or a `step`.
+
 ## Reading the plan
 [test/seed-4.txt](test/seed-4.txt) is a short sample. Stations count from 0, and layers from 1 at
 the root. A count holds from its breakpoint up to the next one. At a `flush` breakpoint the old
@@ -50,7 +64,9 @@ breakpoint. `--all-sections` draws every station.
 ## How it plans
 Layers are laid from the root up, and each aims to be level. Where the groove wanders, the beads
 grow or shrink within their range. Past that, the layer either sinks or rises a little, or gains or
-loses a bead, whichever costs less over the whole seam.
+loses a bead, whichever costs less over the whole seam. With `--max-width`, a layer aims high enough
+to keep the count that its widest station needs, and the search first tries the numbers of layers
+that have room for that.
 
 That can leave an upper layer with no room for a whole number of beads. If it does so with every
 number of layers, a second search works back from the cap, to find the heights at each station from
@@ -65,6 +81,7 @@ Proved, for every plan that's made, at every station:
   places.
 - That's also the area inside the bead's own outline, give or take a strip that's 0.003 mm wide and
   as high as the layer.
+- With `--max-width`, no bead is wider than that between its two top corners, or anywhere below.
 - A layer's count changes at each of its breakpoints, and nowhere else. A breakpoint is a `step`
   just when the old count would be out of that layer's range there.
 - The beads of a layer reach from wall to wall, meet without overlapping, and are equally wide to
@@ -107,7 +124,7 @@ Only tested:
 - That a seam is only refused if it has no plan, and that the refusal names the right place. A slow
   search of every 0.1 mm checks both, on generated recipes whose fill and cap areas range over 1 mm²
   or more.
-- That a plan has few breakpoints. The refusals, layers, breakpoints and steps of 2,250 fixed
+- That a plan has few breakpoints. The refusals, layers, breakpoints and steps of 3,500 fixed
   recipes are counted exactly. On short seams, a layer's counts are compared with all others.
 - That the options reach the recipe, and that the table, the CSV and the SVG show the plan
   faithfully. An audit works the rules out again from the recipe and the CSV alone, and then checks
