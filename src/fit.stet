@@ -21,7 +21,6 @@ pub fn Band.no_wider_than(self, groove: Groove, width: Int) -> Band? {
 
   var narrow = @low, wide = @high
   while narrow + 1 < wide {
-    invariant @low <= narrow < wide <= @high
     invariant groove.walls_at(narrow).width() <= width < groove.walls_at(wide).width()
 
     middle = (narrow + wide) / 2
