@@ -82,8 +82,8 @@ Proved, for every plan that's made, at every station:
 - That's also the area inside the bead's own outline, give or take a strip that's 0.003 mm wide and
   as high as the layer.
 - With `--max-width`, no bead is wider than that between its two top corners, or anywhere below.
-- A layer's count changes at each of its breakpoints, and nowhere else. A breakpoint is a `step`
-  just when the old count would be out of that layer's range there.
+- A layer's count changes at each of its breakpoints, and nowhere else.
+- A breakpoint is a `step` just when keeping the old count would put the beads' area out of range.
 - The beads of a layer reach from wall to wall, meet without overlapping, and are equally wide to
   within a micrometer, at any height.
 - The walls stand where the station's gap, its slopes and the overlap put them, and enclose the area
@@ -100,11 +100,17 @@ Proved, for every plan that's made, at every station:
   has the recipe's thickness and root face, and the slopes of its own two bevels. That a slope is
   its bevel's tangent is only tested, for all 8,001 bevels.
 
+Those rules say nothing of the seam between two stations, where a bead may be too wide or out of its
+range. Nor do they say that a layer's surface is smooth: with `--max-width` it can jump at or just
+after a `flush` breakpoint, so a plan with no `step` may still have jumps.
+
 Proved of the search, though not that it finds a plan whenever there is one:
-- Its list of numbers of layers has all that could end in the cap. First comes the number that would
-  end nearest the cap height if each layer had the preferred thickness.
-- Given a range of areas for a layer, it finds the allowed height that's nearest its aim, if any.
-  Moving from there to leave room for the layers above is only tested.
+- It lists every number of layers that could end in the cap, in order of how near the cap height
+  they'd end at the preferred thickness. Which one the plan gets is only tested, and with
+  `--max-width` they may be tried in another order.
+- Given a range of heights and a range of areas for a layer, it finds the height that fits both and
+  is nearest its aim, if there is one. Choosing the aim, and leaving room for the layers above, are
+  only tested.
 - The counts that it chooses fit at every station.
 - The heights that it lists for a root bead at a station are just those that fit. That a refusal
   says "root pass" just when there are none is only tested.
