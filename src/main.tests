@@ -281,6 +281,34 @@ test "width has no say in whether a breakpoint is flush" with scenarios {
   expect_report(arguments, expected)
 }
 
+test "the heading ends its first line with the wavelength, unless that's 600" with scenarios {
+  arguments = "--seed 109 --length 300 --spacing 100 --thickness 4.5 --gap 5 --gap-wander 1.5 "
+    + "--bevel 45 --bevel-wander 0 --min-layer 3 --max-layer 3 --min-area 16 "
+    + "--max-area 36 --max-width 11"
+  expected = """
+    Seam 109: 300 mm long in 4.5 mm plate, root face 1.5 mm, gap 5 ± 1.5 mm, bevels 45 ± 0°, wavelength 580.5 mm
+    Beads 16 to 36 mm², layers 3 to 3 mm thick (3 preferred), cap 1.5 to 3 mm high
+    Beads at most 11 mm wide
+
+    Beads per station (L1 is the root layer, and * marks a breakpoint)
+    station    at mm  gap mm  left °  right °  L1   L2   beads  least mm²  most mm²  cap mm
+          0    0.000   5.690   45.00    45.00   1    2       3      16.41     19.32   1.500
+          1  100.000   4.919   45.00    45.00   1    1*      2      17.01     30.51   1.500
+          2  200.000   4.962   45.00    45.00   1    1       2      17.14     30.64   1.500
+          3  300.000   5.563   45.00    45.00   1    2*      3      16.22     18.94   1.500
+
+    Breakpoints
+    layer  station    at mm  from  to  surface
+       L2        1  100.000     2   1     step
+       L2        3  300.000     1   2    flush
+
+    """
+  with_tool(() => {
+    expect run_command("{arguments} --wavelength 580.5") == CommandResult { stdout: expected }
+    expect run_command("{arguments} --wavelength 600") == run_command(arguments)
+  })
+}
+
 test "the largest width limit leaves a plan as it was" with scenarios {
   arguments = "{fixed_layers} --thickness 10 --root-face 2 --gap 2 --min-area 17 --max-area 22 "
     + "--root-min-area 6 --root-max-area 9 --max-width 1000"
