@@ -161,7 +161,8 @@ pub fn heading(recipe: Recipe) -> List<Text> {
   var lines: List<Text> = [
     "Seam {recipe.seed}: {recipe.length} mm long in {recipe.thickness} mm plate, "
       + "root face {recipe.root_face} mm, gap {recipe.gap} ± {recipe.gap_wander} mm, "
-      + "bevels {recipe.bevel} ± {recipe.bevel_wander}°",
+      + "bevels {recipe.bevel} ± {recipe.bevel_wander}°"
+      + if recipe.wavelength == 600.0 { "" } else { ", wavelength {recipe.wavelength} mm" },
     "Beads {recipe.min_area} to {recipe.max_area} mm², "
       + "layers {recipe.min_layer} to {recipe.max_layer} mm thick ({recipe.layer} preferred), "
       + "cap {recipe.cap_height} to {recipe.max_reinforcement} mm high",

@@ -716,6 +716,37 @@ test "the seed picks the seam, and the wavelength stretches it" with scenarios {
   })
 }
 
+// Returns the lines above the tables, if `option` has this value in a recipe that sets the others.
+fn heading_with(option: Str, value: Int) -> Text {
+  var values = Map.of_pairs([
+    ("--length", "20"),
+    ("--gap-wander", "0"),
+    ("--root-min-area", "6"),
+    ("--root-max-area", "20"),
+    ("--cap-min-area", "11"),
+    ("--cap-max-area", "20"),
+  ])
+  values[option] = "{value}"
+  ran = run_command(values.map((name, given) => "{name} {given}").join(" "))
+  ran.stdout.cut_text("\n\n").0
+}
+
+test "each option in --help changes the heading, so that a printout gives its recipe"
+    with scenarios {
+  // The table shows the spacing, and the others aren't part of a recipe.
+  left_out = ["--spacing", "--csv", "--svg", "--all-sections", "--help"]
+  with_tool(() => {
+    for line in run_command("--help").stdout.lines() {
+      option = line.words().first_where(word => word.starts_with("--")) else continue
+      if left_out.has(option) { continue }
+
+      headings =
+        [2, 3, 6, 7, 20, 21].map(value => heading_with(option, value)).filter(text => text != "")
+      expect headings.size >= 2 and Set.of(headings).size == headings.size
+    }
+  })
+}
+
 test "the drawing has the key sections, or all of them if asked" with scenarios {
   with_tool(() => {
     expect run_command("{square} --spacing 1 --svg key.svg").exit_code == 0
