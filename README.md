@@ -48,9 +48,12 @@ A root pass is still one bead, and an overlap still limits the cap's count. If e
 more beads, the seam is refused. Width has no say in whether a breakpoint is `flush` or a `step`.
 
 ## Reading the plan
-[test/seed-4.txt](test/seed-4.txt) is a short sample. Stations count from 0, and layers from 1 at
-the root. A count holds from its breakpoint up to the next one. At a `flush` breakpoint the old
-count and the new one both fit at the same height, and at a `step` the layer's surface jumps.
+[test/seed-4.txt](test/seed-4.txt) is a short sample. Its heading and its stations give the whole
+recipe, and the wavelength is left out only if it's 600 mm.
+
+Stations count from 0, and layers from 1 at the root. A count holds from its breakpoint up to the
+next one. At a `flush` breakpoint the old count and the new one both fit at the same height, and at
+a `step` the layer's surface jumps.
 
 The CSV has a row for each bead at each station, with its area and its four corners. Heights are
 from the plates' underside, and offsets from the middle of the gap. A bead takes an equal share of

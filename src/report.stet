@@ -5,12 +5,20 @@ import ./process { BeadRange, Process }
 import ./seam { Joint, Seam }
 import ./units { degrees, mm, short_degrees, short_mm, short_square_mm, square_mm }
 
+// The heading leaves out this wavelength, which is the default one.
+const usual_wavelength = 600_000
+
 fn describe_joint(seam: Seam) -> Text {
   joint = seam.joint
   "Seam {seam.seed}: {short_mm(joint.length)} mm long in {short_mm(joint.thickness)} mm plate, "
     + "root face {short_mm(joint.root_face)} mm, "
     + "gap {short_mm(joint.gap)} ± {short_mm(joint.gap_wander)} mm, "
     + "bevels {short_degrees(joint.bevel)} ± {short_degrees(joint.bevel_wander)}°"
+    + if joint.wavelength == usual_wavelength {
+      ""
+    } else {
+      ", wavelength {short_mm(joint.wavelength)} mm"
+    }
 }
 
 fn describe_areas(areas: BeadRange) -> Text {
