@@ -30,3 +30,8 @@ expect_text err '--gap-wander is above --gap'
 
 expect_exit 0 "$PROGRAM" --help
 expect_text out usage
+
+# The file that the table goes to isn't replaced.
+expect_exit 2 "$PROGRAM" --csv out
+expect_text err '--csv'
+test ! -s out
