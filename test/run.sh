@@ -35,3 +35,39 @@ expect_text out usage
 expect_exit 2 "$PROGRAM" --csv out
 expect_text err '--csv'
 test ! -s out
+
+# That holds for each option and any name for the file. Nothing is saved, and what the file held is
+# still there.
+mkdir folder
+ln out hard-link
+ln -s out link
+ln -s ../link folder/link
+for options in '--svg other --csv' '--csv other --svg'; do
+  for name in out ./out "$PWD/out" folder/../out hard-link link folder/link; do
+    echo 'an earlier table' > out
+    code=0
+    "$PROGRAM" $options "$name" >> out 2> err || code=$?
+    test "$code" -eq 2 || { echo "$options $name: got exit code $code"; exit 1; }
+    expect_text err "${options##* } is the file that standard output goes to"
+    test "$(cat out)" = 'an earlier table'
+    test ! -e other
+  done
+done
+
+# Other names lose nothing, whether the table goes to a file, a pipe or a device.
+ln -s /dev/stdout stream
+"$PROGRAM" > table
+for option in --csv --svg; do
+  "$PROGRAM" $option saved > /dev/null
+  for name in /dev/stdout /dev/fd/1 stream /dev/stderr; do
+    "$PROGRAM" $option $name > out 2>&1
+    cat saved table | cmp - out
+    "$PROGRAM" $option $name 2>&1 | cmp - out
+  done
+
+  "$PROGRAM" $option /dev/null > /dev/null
+  for name in /dev/null saved; do
+    "$PROGRAM" $option $name > out
+    cmp table out
+  done
+done
