@@ -63,3 +63,5 @@
   thousands of beads is slow to plan.
 - Files are saved before the table is printed. If `--csv` and `--svg` name one file, the tool exits
   with 2. That file is left as it was, or holds the CSV if it's new.
+- A link to the file that standard output goes to is refused like its own name, before any planning.
+  `/dev/stderr` and a link to either stream aren't, since they join that stream.

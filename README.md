@@ -13,7 +13,8 @@ Build it with `stet release -o out/groovefill`, and then:
 
 `--help` lists the recipe's options and their defaults. Lengths are in mm, areas in mm², and a bevel
 is one plate's angle from upright. The exit code is 1 if no plan is found, 2 for a wrong option, and
-3 if output can't be written.
+3 if output can't be written. `--csv` and `--svg` can't name the regular file that standard output
+goes to, as in `--csv p.txt > p.txt`. `/dev/stdout` and `/dev/null` work as paths.
 
 ## Root, fill and cap
 A real procedure welds these differently. This one is for 20 mm plate, with a small root bead, fill
