@@ -309,6 +309,37 @@ test "the heading ends its first line with the wavelength, unless that's 600" wi
   })
 }
 
+test "a width limit that the plan just meets leaves it as it was" with scenarios {
+  arguments = "--seed 27 --length 400 --spacing 100 --thickness 12 --gap 5 --max-width 8.007"
+  expected = """
+    Seam 27: 400 mm long in 12 mm plate, root face 1.5 mm, gap 5 ± 2 mm, bevels 25 ± 5°
+    Beads 16 to 22 mm², layers 1.5 to 6.5 mm thick (3 preferred), cap 1.5 to 3 mm high
+    Beads at most 8.007 mm wide
+
+    Beads per station (L1 is the root layer, and * marks a breakpoint)
+    station    at mm  gap mm  left °  right °  L1   L2   L3   L4   beads  least mm²  most mm²  cap mm
+          0    0.000   6.241   25.03    27.93   1    2    2    3       8      16.00     21.99   1.527
+          1  100.000   5.558   26.06    28.36   1    2    2    3       8      16.00     20.84   1.591
+          2  200.000   5.238   28.80    26.71   1    2    2    3       8      16.00     19.82   1.605
+          3  300.000   4.499   28.56    25.77   1    2    2    3       8      16.01     18.41   1.803
+          4  400.000   3.578   27.94    26.39   1    2    2    3       8      16.00     16.18   2.009
+
+    Breakpoints
+    None: each layer keeps its count.
+
+    """
+  expect_report(arguments, expected)
+}
+
+test "a width limit that the plan meets adds no step" with scenarios {
+  arguments = "--seed 88 --thickness 12 --gap 5"
+  with_tool(() => {
+    (plain, limited) = (run_command(arguments), run_command("{arguments} --max-width 11"))
+    expect plain.exit_code == 0 and not plain.stdout.contains(" step\n")
+    expect limited.stdout == plain.stdout.replace("high\n", "high\nBeads at most 11 mm wide\n")
+  })
+}
+
 test "the largest width limit leaves a plan as it was" with scenarios {
   arguments = "{fixed_layers} --thickness 10 --root-face 2 --gap 2 --min-area 17 --max-area 22 "
     + "--root-min-area 6 --root-max-area 9 --max-width 1000"
