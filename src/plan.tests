@@ -215,3 +215,26 @@ test "a width limit that no groove reaches changes nothing" (seed: u64) {
   expect (Plan.new(generated, Process { ..plain, max_width: 1_000_000 }).layers catch _ { [] })
     == expected
 }
+
+// Returns the most that any bead's two top corners are apart.
+fn widest_bead(plan: Plan) -> Int {
+  var widest = 0
+  for index, station in plan.seam.stations {
+    for fill in plan.fills_at(index) {
+      for lane in lanes(station.groove, fill.top, fill.count) { widest = max(widest, lane.width()) }
+    }
+  }
+
+  widest
+}
+
+test "no width limit that a plan meets changes it" (seed: u64, spare: u8) {
+  var rng = random.new(seed)
+  for _ in 0..20 {
+    (generated, process) = tight_procedure(edit rng)
+    plain = Plan.new(generated, process) catch _ { continue }
+    for limit in [widest_bead(plain), widest_bead(plain) + 10 * Int(spare)] {
+      expect Plan.new(generated, Process { ..process, max_width: limit }).layers == plain.layers
+    }
+  }
+}
