@@ -25,6 +25,7 @@
 11. With `--max-width`, no bead is wider than that at any station, between its two top corners. A
     cap bead's width includes any overlap, and a bead of exactly the limit is allowed.
 12. A recipe without `--max-width` gives exactly the output that it gave before there was one.
+13. A width limit that a plan already meets never changes that plan.
 
 ## Other rules
 - The joint is a single V with a root face, welded from one side. Its two bevels wander separately.
@@ -45,7 +46,7 @@
 - With `--max-width`, the first search leaves until last any number of layers that would make the
   upper ones too thin for narrow beads. A fill layer aims high enough for the count that its widest
   station needs to fit at its narrowest, or to be mid-sized on average, unless no allowed thickness
-  fits it at the narrowest. So a limit can change a plan whose beads were just within it already.
+  fits it at the narrowest.
 - `--layer` only picks that number. The heights then aim for mid-sized beads, in a root pass too.
 - Heights are whole micrometers, so a plan can be missed where the range of areas is narrower than
   a slice of a bead that's one micrometer high. A range's two ends in practice have to differ.

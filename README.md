@@ -43,7 +43,8 @@ above has beads up to 16.7 mm wide, and this holds them to 12 mm:
 A bead's width is measured at the top of its layer, between its two top corners in the CSV, so a
 cap's includes any overlap. A bead of exactly the limit is allowed. A layer gets more beads where
 they'd be too wide. Narrow beads have to be thicker to keep their area, so the plan often has fewer
-layers than `--layer` would give it.
+layers than `--layer` would give it. If the plan without the option keeps to the limit, you get that
+same plan. It's made first, so a run with the option can take twice as long.
 
 A root pass is still one bead, and an overlap still limits the cap's count. If either would need
 more beads, the seam is refused. Width has no say in whether a breakpoint is `flush` or a `step`.
@@ -86,6 +87,7 @@ Proved, for every plan that's made, at every station:
 - That's also the area inside the bead's own outline, give or take a strip that's 0.003 mm wide and
   as high as the layer.
 - With `--max-width`, no bead is wider than that between its two top corners, or anywhere below.
+- If the plan without `--max-width` keeps to a limit, that limit gives the same layers.
 - A layer's count changes at each of its breakpoints, and nowhere else.
 - A breakpoint is a `step` just when keeping the old count would put the beads' area out of range.
 - The beads of a layer reach from wall to wall, meet without overlapping, and are equally wide to

@@ -174,7 +174,7 @@ test "the default recipe, with beads at most 8 mm wide" {
 
 test "thin plates, with a limit on the width" {
   expect census(seed => Family.thin.limited(seed))
-    == Census { planned: 156, missed: [], layers: 383, breakpoints: 104, steps: 56 }
+    == Census { planned: 156, missed: [], layers: 384, breakpoints: 103, steps: 57 }
 }
 
 test "thick plates, with a limit on the width" {
@@ -184,7 +184,7 @@ test "thick plates, with a limit on the width" {
 
 test "narrow grooves, with a limit on the width" {
   expect census(seed => Family.narrow.limited(seed))
-    == Census { planned: 141, missed: [], layers: 950, breakpoints: 677, steps: 254 }
+    == Census { planned: 141, missed: [], layers: 951, breakpoints: 684, steps: 259 }
 }
 
 test "square grooves, with a limit on the width" {

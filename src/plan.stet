@@ -54,6 +54,20 @@ pub spec fn lies_on(upper: Layer, lower: Layer) -> Bool {
     and every index, fill in upper.fills { fill.bottom == lower.fills[index].top }
 }
 
+// Says that these layers keep all of a Plan's rules.
+spec fn is_weld(layers: [Layer], seam: Seam, process: Process) -> Bool {
+  layers.size >= 1
+    and (process.root is none or layers.size >= 2)
+    and (every index, layer in layers {
+      keeps_to_process(layer, process.role(index, layers.size), seam.stations, process)
+    })
+    and (every fill in layers[0].fills { fill.bottom == 0 })
+    and (every index in 1..layers.size { lies_on(layers[index], layers[index - 1]) })
+    and every fill in layers[layers.size - 1].fills {
+      fill.top >= seam.joint.thickness + process.cap_height
+    }
+}
+
 // A root pass is one bead at every station, from the underside to at least the top of the root
 // face. This and the next two spell the rules out without roles, which the planner goes by.
 pub proof fn root_pass_is_one_bead(plan: Plan, pass: RootPass, station: Size) {
@@ -123,6 +137,22 @@ pub proof fn no_bead_is_too_wide(
   width_never_shrinks(groove)
 }
 
+// A width limit that a plan already meets doesn't change it, or get the seam refused.
+pub proof fn limit_that_is_met_changes_nothing(seam: Seam, process: Process, limit: BeadWidth) {
+  require process.max_width is none
+
+  spec limited = Process { ..process, max_width: limit }
+  claim if (Plan.new(seam, process).layers catch _ { none }) is some(layers) {
+    if every layer in layers {
+      every index, fill in layer.fills {
+        seam.stations[index].groove.walls_at(fill.top).width() <= fill.count * limit
+      }
+    } {
+      (Plan.new(seam, limited).layers catch _ { none }) == layers
+    }
+  }
+}
+
 pub type NoPlan =
   | layers_miss_cap  // No number of layers of an allowed thickness ends in the cap.
   | no_root_pass(position: Int)  // No root bead fits here.
@@ -130,9 +160,41 @@ pub type NoPlan =
   | layer_counts_differ(position: Int)  // Some do, but none that also fills all of it before here.
   | areas_too_close  // Heights in whole micrometers step over the range, so there's no telling.
 
-// Returns a plan with the first number of layers for which it finds one.
 pub fn Plan.new(take seam: Seam, process: Process) -> Plan uses nothing {
   claim if succeeds { result.seam == old seam and result.process == process }
+
+  // A width limit steers the search, so it's only given one that would be broken otherwise.
+  if process.max_width is not none {
+    unlimited = search(seam, Process { ..process, max_width: none }) catch _ { none }
+    if unlimited is some(layers) and keeps_width(layers, seam.stations, process) {
+      return Plan { seam, process, layers }
+    }
+  }
+
+  layers = search(seam, process)
+  Plan { seam, process, layers }
+}
+
+fn keeps_width(layers: [Layer], stations: [Station], process: Process) -> Bool {
+  require layers.all(layer => layer.fills.size == stations.size)
+  claim result == every layer in layers {
+    every index, fill in layer.fills {
+      is_narrow_enough(stations[index].groove, fill.top, fill.count, process)
+    }
+  }
+
+  for layer in layers {
+    for index, fill in layer.fills {
+      if fill.count < process.fewest_beads(stations[index].groove, fill.top) { return false }
+    }
+  }
+
+  true
+}
+
+// Returns the layers of a weld, with the first number of them for which it finds one.
+fn search(seam: Seam, process: Process) -> List<Layer> {
+  claim if succeeds { is_weld(result, seam, process) }
 
   // The stations all have the same heights, and only differ in their widths.
   layer_counts = levels.layer_counts(seam.stations[0].groove, process)
@@ -161,7 +223,7 @@ pub fn Plan.new(take seam: Seam, process: Process) -> Plan uses nothing {
         continue
       }
 
-      return Plan { seam, process, layers }
+      return layers
     }
   }
 
@@ -173,7 +235,7 @@ pub fn Plan.new(take seam: Seam, process: Process) -> Plan uses nothing {
   (footholds, allowed_counts) = survey(seam, layer_counts, process)
   for layer_count in allowed_counts {
     layers = stack(seam, layer_count, process, footholds) catch _ { continue }
-    return Plan { seam, process, layers }
+    return layers
   }
 
   fail NoPlan.areas_too_close
