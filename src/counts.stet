@@ -84,12 +84,22 @@ fn best_route(
   own_cost = stretch_cost(site, try site.top_for(process, count), count, process, spacing)
   if earlier.is_empty() { return Route { count, cost: own_cost, from: 0 } }
 
+  // Most routes cost more than keeping the count would, or have no area in common with it. It's
+  // much quicker to see that than to look for a flush top.
+  keeping =
+    (earlier.first_where(route => route.count == count)?.cost else F64.infinity()) + own_cost
+  areas = process.areas(site.role)
+
   var best: Route? = none
   for from, route in earlier {
+    is_change = route.count != count
+    if is_change and route.cost + breakpoint_cost > keeping and best is not none { continue }
+
+    may_be_flush = not areas.layer_areas(route.count, count).is_empty()
     cost = route.cost
-      + if route.count == count {
+      + if not is_change {
         own_cost
-      } else if site.flush_top(process, route.count, count) is some(top) {
+      } else if may_be_flush and site.flush_top(process, route.count, count) is some(top) {
         breakpoint_cost + stretch_cost(site, top, count, process, spacing)
       } else {
         step_cost + own_cost
@@ -118,6 +128,7 @@ pub fn choose(sites: [Site], process: Process, spacing: Distance) -> List<Count>
     }
 
     var extended = List<Route>()
+    extended.reserve(routes.size)
     for count in fewest..=most {
       if best_route(routes, site, count, process, spacing) is some(route) { extended.push(route) }
     }

@@ -43,6 +43,8 @@ pub fn Window.cut_to(self, band: Band) -> Window? {
 // A range of areas, which includes both its ends. It's empty if `least` is above `most`.
 pub data AreaRange { least: Int, most: Int }
 
+pub fn AreaRange.is_empty(self) -> Bool { @least > @most }
+
 pub fn AreaRange.has(self, area: Int) -> Bool { @least <= area <= @most }
 
 // Returns the lowest height from `low` to `high` that has at least `area` below it, or `high + 1`
@@ -53,7 +55,15 @@ pub fn first_height_holding(groove: Groove, low: Height, high: Height, area: Int
   claim if result > low { groove.area_below(result - 1) < area }
   claim if result <= high { groove.area_below(result) >= area }
 
+  // The guess is nearly always right, and the search below puts it right if it isn't.
+  guess = groove.rough_height_holding(area).ceil().to_int_clamped(low, high)
   var from: Int = low, to: Int = high + 1
+  if groove.area_below(guess) < area {
+    from = guess + 1
+  } else if guess == low or groove.area_below(guess - 1) < area {
+    return guess
+  }
+
   while from < to {
     invariant low <= from <= to <= high + 1
     invariant if from > low { groove.area_below(from - 1) < area }

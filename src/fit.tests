@@ -50,3 +50,17 @@ test "the search agrees with trying every height" (
 
   expect nearest_top(groove, bottom, window, allowed) == best
 }
+
+test "the guess at a height is close, in each part of a groove" {
+  groove = Groove {
+    thickness: 10_000,
+    root_face: 2_000,
+    gap: 3_000,
+    left_slope: each(0, 46_631),
+    right_slope: 57_735,
+    overlap: 1_000,
+  }
+
+  height = each(1_000, 2_000, 6_000, 10_000, 12_000)
+  expect (groove.rough_height_holding(groove.area_below(height)) - F64(height)).abs() < 0.01
+}

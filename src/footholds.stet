@@ -2,7 +2,7 @@
 // A layer that ends on one of those never leaves the layers above it stuck.
 import ./beads { Count }
 import ./fit { AreaRange, Band, Window, first_height_holding }
-import ./groove { Groove, Height, area_never_shrinks }
+import ./groove { Groove, Height, Length, area_never_shrinks }
 import ./process { Process, Role, RootPass }
 
 // `bands[n]` has the heights from which just n more layers can end in the cap, from the lowest up.
@@ -117,24 +117,43 @@ fn bottoms_under_part(
     possible.most = min(possible.most, most * areas.max_area)
   }
 
-  // A groove never narrows toward its top. So a layer of a given thickness is larger if it starts
-  // higher up, and one with a given top is smaller. Each test below thus changes its answer once.
   areas.whole_bead_areas(possible, fewest).filter_map(allowed => {
-    low = lowest + (highest + 1 - lowest).partition_point(rise => {
-      bottom = lowest + rise
-      thickest = bottom + process.max_layer
-      groove.area_between(bottom, tops.low) > allowed.most
-        or (thickest < tops.high and groove.area_between(bottom, thickest) < allowed.least)
-    })
+    // From any lower, even the lowest top gives too much. From any higher, the highest is short.
+    low = first_height_holding(groove, lowest, highest, groove.area_below(tops.low) - allowed.most)
+    past_high = first_height_holding(
+      groove,
+      lowest,
+      highest,
+      groove.area_below(tops.high) - allowed.least + 1,
+    )
 
-    past_high = low + (highest + 1 - low).partition_point(rise => {
-      bottom = low + rise
-      groove.area_between(bottom, tops.high) >= allowed.least
-        and groove.area_between(bottom, bottom + process.min_layer) <= allowed.most
-    })
+    if low >= past_high { return none }
 
-    if low < past_high { Band { low, high: past_high - 1 } } else { none }
+    // The thickest layer has to hold enough, unless it passes every top, and the thinnest mustn't
+    // hold too much.
+    passing = (tops.high - process.max_layer).clamp(low, past_high)
+    first = first_bottom_holding(groove, low, passing, process.max_layer, allowed.least)
+    past_last = first_bottom_holding(groove, first, past_high, process.min_layer, allowed.most + 1)
+    if first < past_last { Band { low: first, high: past_last - 1 } } else { none }
   })
+}
+
+// Returns the lowest bottom in `from..to` on which a layer this thick has at least `area`, or `to`
+// if there's none. A groove never narrows toward its top, so the higher ones all have it too.
+fn first_bottom_holding(groove: Groove, from: Int, to: Int, thickness: Length, area: Int) -> Int {
+  if from >= to { return to }
+
+  // The guess is right if the layer lies between the bevels.
+  middle = groove.rough_height_of_width(F64(area) / F64(thickness))
+  guess = (middle - F64(thickness) / 2.0).ceil().to_int_clamped(from, to)
+  if (guess == to or groove.area_between(guess, guess + thickness) >= area)
+      and (guess == from or groove.area_between(guess - 1, guess - 1 + thickness) < area) {
+    return guess
+  }
+
+  from + (to - from).partition_point(
+    rise => groove.area_between(from + rise, from + rise + thickness) < area
+  )
 }
 
 // Returns the same heights in order, with the bands that touch or overlap joined.

@@ -106,6 +106,28 @@ pub fn Groove.area_below(self, height: Height) -> Area {
   upright + flare / (2 * slope_rise)
 }
 
+// Returns about the height that has this area below it. It may not be finite if the gap is closed.
+pub fn Groove.rough_height_holding(self, area: Int) -> F64 {
+  (gap, flare) = (F64(@gap), F64(@left_slope + @right_slope) * (1.0 / F64(slope_rise)))
+  over_face = F64(area) - gap * F64(@root_face)
+  if over_face <= 0.0 { return F64(area) / gap }
+
+  bevel = F64(@thickness - @root_face)
+  mouth = gap + flare * bevel
+  over_plate = over_face - (gap + mouth) / 2.0 * bevel
+  if over_plate > 0.0 {
+    return F64(@thickness) + over_plate / (mouth + 2.0 * F64(@overlap))
+  }
+
+  F64(@root_face) + 2.0 * over_face / (gap + (gap * gap + 2.0 * flare * over_face).sqrt())
+}
+
+// Returns about where the bevels would be this far apart, if they went on both ways. It isn't
+// finite if they're upright.
+pub fn Groove.rough_height_of_width(self, width: F64) -> F64 {
+  F64(@root_face) + (width - F64(@gap)) * F64(slope_rise) / F64(@left_slope + @right_slope)
+}
+
 pub fn Groove.area_between(self, bottom: Height, top: Height) -> Int {
   @area_below(top) - @area_below(bottom)
 }
