@@ -43,6 +43,8 @@
 - The number of layers is the same all along a seam. It's the one that would end nearest the cap
   height if each layer were `--layer` thick, among those that the first search can plan, or else
   among those that the second can. A root pass counts as `--layer` thick too.
+- Once the first search has thrown away three stacks and 10,000,000 beads, counting each at every
+  station, the second search's plan is taken if it has one.
 - With `--max-width`, the first search leaves until last any number of layers that would make the
   upper ones too thin for narrow beads. A fill layer aims high enough for the count that its widest
   station needs to fit at its narrowest, or to be mid-sized on average, unless no allowed thickness
@@ -60,8 +62,7 @@
   station than the narrowest mouth allows.
 - The cap aims for the cap height, and is only higher where its area or its thickness needs that.
 - Sizes across the joint are at most 1000 mm, bevels at most 80° and beads at most 100,000 mm², so
-  that the arithmetic is exact. There's no limit on the number of stations or beads, but a layer of
-  thousands of beads is slow to plan.
+  that the arithmetic is exact.
 - Files are saved before the table is printed. If `--csv` and `--svg` name one file, the tool exits
   with 2. That file is left as it was, or holds the CSV if it's new.
 - A link to the file that standard output goes to is refused like its own name, before any planning.

@@ -76,8 +76,17 @@ that have room for that.
 That can leave an upper layer with no room for a whole number of beads. If it does so with every
 number of layers, a second search works back from the cap, to find the heights at each station from
 which the weld can be finished, and keeps every layer to those. Such a plan tends to have more
-steps, and a wider range of areas helps. A 100 m seam with a station every millimeter takes a few
-seconds.
+steps, and a wider range of areas helps. On a large seam, the second search gets its turn as soon as
+the first has spent a few seconds on numbers of layers that didn't work.
+
+## How long it takes
+A 100 m seam in 40 mm plate, with a station every millimeter, takes under 2 s, or about 9 s with
+beads of 20 to 21 mm². The time grows with the number of stations times the beads at each. These are
+still slow:
+- A range of areas so narrow that whole micrometers often step over it, since each number of layers
+  may then be tried twice. `--thickness 1000 --min-area 20 --max-area 20.01` takes about 20 s.
+- A narrow range together with a `--max-width` that it breaks, which takes both searches twice.
+- Layers of thousands of beads.
 
 ## What's proved, and what isn't
 Proved, for every plan that's made, at every station:

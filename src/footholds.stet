@@ -14,7 +14,8 @@ pub type Footholds { bands: List<List<Band>>, start: Start }
 // What the fill and the cap are laid on. A root pass has no tops if its bead doesn't fit.
 type Start = underside | root_pass(tops: Band?)
 
-pub fn Footholds.new(groove: Groove, process: Process) -> Footholds {
+// Works back through at most `most_layers`, if that's given.
+pub fn Footholds.new(groove: Groove, process: Process, most_layers: Int? = none) -> Footholds {
   var bands = List<List<Band>>()
   var tops: List<Band> = [
     Band {
@@ -26,6 +27,7 @@ pub fn Footholds.new(groove: Groove, process: Process) -> Footholds {
   while not tops.is_empty() {
     role: Role = if bands.is_empty() { :cap } else { :fill }
     bands.push(tops)
+    if most_layers is some(most) and bands.size > most { break }
     tops = merged(tops.flat_map(band => bottoms_under(band, groove, role, process)))
   }
 

@@ -193,7 +193,7 @@ fn keeps_width(layers: [Layer], stations: [Station], process: Process) -> Bool {
 }
 
 // Returns the layers of a weld, with the first number of them for which it finds one.
-fn search(seam: Seam, process: Process) -> List<Layer> {
+fn search(seam: Seam, process: Process, patience: Waste = usual_patience) -> List<Layer> {
   claim if succeeds { is_weld(result, seam, process) }
 
   // The stations all have the same heights, and only differ in their widths.
@@ -208,7 +208,7 @@ fn search(seam: Seam, process: Process) -> List<Layer> {
   has_width_limit = process.max_width is not none
   var needs_survey = has_width_limit or process.cap_areas is not none or seam.joint.cap_overlap > 0
   average = average_groove(seam.stations)
-  var possible = copy layer_counts
+  var possible = copy layer_counts, waste = Waste {}
   for is_roomy in [true, false] {
     for layer_count in layer_counts {
       if has_width_limit and not possible.has(layer_count) { continue }
@@ -216,10 +216,19 @@ fn search(seam: Seam, process: Process) -> List<Layer> {
         continue
       }
 
-      layers = stack(seam, layer_count, process, footholds: none) catch _ {
+      layers = stack(seam, layer_count, process, footholds: none) catch dead_end {
         // These limits may only be met at the top of each stack, so first see what's possible.
         if needs_survey { possible = survey(seam, layer_counts, process).1 }
         needs_survey = false
+
+        // With a narrow range of areas, most stacks get stuck just short of the cap. If the second
+        // search can't tell either, one of the rest may still be lucky.
+        was_patient = not waste.has_reached(patience)
+        waste = Waste { stacks: waste.stacks + 1, beads: waste.beads + dead_end.beads }
+        if was_patient and waste.has_reached(patience) {
+          if search_footholds(seam, layer_counts, process) is some(found) { return found }
+        }
+
         continue
       }
 
@@ -227,18 +236,46 @@ fn search(seam: Seam, process: Process) -> List<Layer> {
     }
   }
 
-  // It can lay a layer that leaves those above it stuck, which keeping to the footholds rules out.
+  search_footholds(seam, layer_counts, process) else fail NoPlan.areas_too_close
+}
+
+// The stacks that the quick search has thrown away, and their beads at all stations together.
+data Waste { stacks: Int = 0, beads: Int = 0 }
+
+// After this much, the second search gets its turn early. That's a few seconds' work, which isn't
+// timed by a clock because a recipe always has to give the same plan.
+const usual_patience = Waste { stacks: 3, beads: 10_000_000 }
+
+fn Waste.has_reached(self, limit: Waste) -> Bool {
+  @stacks >= limit.stacks and @beads >= limit.beads
+}
+
+// The quick search can lay a layer that leaves those above it stuck, which keeping to the footholds
+// rules out. This fails if they show that there's no plan, and returns none if there's no telling.
+fn search_footholds(seam: Seam, layer_counts: [Int], process: Process) -> List<Layer>? {
+  require layer_counts.size >= 1
+  require layer_counts.all(count => count >= if process.root is none { 1 } else { 2 })
+  claim if succeeds and result is some(layers) { is_weld(layers, seam, process) }
+
   // They're bands of heights, so they say nothing if every bead has to have one exact area.
   areas = process.all_areas()
-  if process.root is none and areas.min_area == areas.max_area { fail NoPlan.areas_too_close }
+  if process.root is none and areas.min_area == areas.max_area { return none }
+
+  // The first number of layers usually does, and it's quicker to survey for it alone.
+  first = stack_on_footholds(seam, layer_counts[0], process) catch _ { none }
+  if first is not none { return first }
 
   (footholds, allowed_counts) = survey(seam, layer_counts, process)
-  for layer_count in allowed_counts {
+  for layer_count in allowed_counts.filter(count => count != layer_counts[0]) {
     layers = stack(seam, layer_count, process, footholds) catch _ { continue }
     return layers
   }
 
-  fail NoPlan.areas_too_close
+  none
+}
+
+fn stack_on_footholds(seam: Seam, layer_count: Int, process: Process) -> List<Layer> {
+  stack(seam, layer_count, process, survey(seam, [layer_count], process).0)
 }
 
 fn require_root_fits(station: Station, process: Process) {
@@ -253,7 +290,7 @@ fn survey(seam: Seam, layer_counts: [Int], process: Process) -> (List<Footholds>
   var footholds = List<Footholds>(), allowed = copy layer_counts
   for station in seam.stations {
     require_root_fits(station, process)
-    here = Footholds.new(station.groove, process)
+    here = Footholds.new(station.groove, process, layer_counts.max())
     if not layer_counts.any(count => here.allow(count)) { fail NoPlan.unfillable(station.position) }
 
     allowed.retain(count => here.allow(count))
@@ -282,6 +319,9 @@ pub fn Plan.is_step(self, layer: Size, point: Breakpoint) -> Bool {
   role = @process.role(layer, @layers.size)
   not @process.areas(role).layer_areas(point.before, point.after).has(area)
 }
+
+// A layer didn't fit on those below it, which have this many beads at all stations together.
+data DeadEnd { beads: Int }
 
 // If it's given each station's footholds, it ends every layer on one.
 fn stack(seam: Seam, layer_count: Int, process: Process, footholds: [Footholds]?) -> List<Layer> {
@@ -313,7 +353,10 @@ fn stack(seam: Seam, layer_count: Int, process: Process, footholds: [Footholds]?
 
     role = process.role(index, layer_count)
     sites = sites_on(seam.stations, bottoms, role, layer_count - index - 1, process, footholds)
-    chosen = counts.choose(sites, process, seam.joint.spacing)
+    chosen = counts.choose(sites, process, seam.joint.spacing) catch _ {
+      fail DeadEnd { beads: layers.sum(laid => laid.fills.sum(fill => fill.count)) }
+    }
+
     layer = Layer.lay(sites, chosen, process) else panic("the counts were chosen to fit")
     bottoms = layer.fills.map(fill => fill.top)
     layers.push(layer)

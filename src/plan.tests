@@ -238,3 +238,31 @@ test "no width limit that a plan meets changes it" (seed: u64, spare: u8) {
     }
   }
 }
+
+test "turning to the second search early loses no plan, and changes no refusal" (seed: u64) {
+  var rng = random.new(seed)
+  for (generated, tight) in tight_recipes(seed) {
+    // In the narrowest ranges, whole micrometers only fit by luck.
+    process = if rng.below(2) == 0 {
+      tight
+    } else {
+      Process { ..tight, max_area: tight.min_area + 10_000 * rng.below(3) }
+    }
+
+    hurried: NoPlan? = {
+      _ = search(generated, process, Waste { stacks: 1 })
+      none
+    } catch e {
+      e
+    }
+
+    patient: NoPlan? = {
+      _ = search(generated, process)
+      none
+    } catch e {
+      e
+    }
+
+    expect hurried == patient
+  }
+}
