@@ -256,6 +256,63 @@ test "a width limit works with a root pass, a cap range and an overlap" with sce
   expect_report(arguments, expected)
 }
 
+// The width calls for a second bead at the last station, which raises the cap to 2.303 mm.
+const rising_cap = "--seed 26 --length 50 --spacing 50 --thickness 3 --root-face 3 --gap 5 "
+  + "--bevel 0 --bevel-wander 0 --min-area 13 --max-area 28 --layer 4.5 --min-layer 4 "
+  + "--max-width 4.5"
+
+test "a breakpoint is a step if its top moves by more than 0.7 mm in 50 mm" with scenarios {
+  expected = """
+    Seam 26: 50 mm long in 3 mm plate, root face 3 mm, gap 5 ± 2 mm, bevels 0 ± 0°
+    Beads 13 to 28 mm², layers 4 to 6.5 mm thick (4.5 preferred), cap 1.602 to 3 mm high
+    Beads at most 4.5 mm wide
+
+    Beads per station (L1 is the root layer, and * marks a breakpoint)
+    station   at mm  gap mm  left °  right °  L1   beads  least mm²  most mm²  cap mm
+          0   0.000   3.901    0.00     0.00   1       1      17.95     17.95   1.602
+          1  50.000   4.903    0.00     0.00   2*      2      13.00     13.00   2.303
+
+    Breakpoints
+    layer  station   at mm  from  to  surface
+       L1        1  50.000     1   2     step
+
+    """
+  expect_report("{rising_cap} --cap-height 1.602", expected)
+}
+
+test "a breakpoint is flush if its top moves by just 0.7 mm in 50 mm" with scenarios {
+  expected = """
+    Seam 26: 50 mm long in 3 mm plate, root face 3 mm, gap 5 ± 2 mm, bevels 0 ± 0°
+    Beads 13 to 28 mm², layers 4 to 6.5 mm thick (4.5 preferred), cap 1.603 to 3 mm high
+    Beads at most 4.5 mm wide
+
+    Beads per station (L1 is the root layer, and * marks a breakpoint)
+    station   at mm  gap mm  left °  right °  L1   beads  least mm²  most mm²  cap mm
+          0   0.000   3.901    0.00     0.00   1       1      17.96     17.96   1.603
+          1  50.000   4.903    0.00     0.00   2*      2      13.00     13.00   2.303
+
+    Breakpoints
+    layer  station   at mm  from  to  surface
+       L1        1  50.000     1   2    flush
+
+    """
+  expect_report("{rising_cap} --cap-height 1.603", expected)
+}
+
+test "the cap doesn't jump to make a breakpoint flush" with scenarios {
+  arguments = each(
+    "--seed 239 --thickness 15 --min-area 15 --max-area 20",
+    "--seed 21 --max-width 8",
+    "--seed 39 --thickness 6 --min-area 15 --max-area 30",
+  )
+
+  with_tool(() => {
+    rows = audit.lines_under(run_command("{arguments} --spacing 1").stdout, "Beads per station")
+    caps = rows[1..].map(row => row.words().last()?.to_float() else panic("a row ends in a height"))
+    for station in 1..caps.size { expect (caps[station] - caps[station - 1]).abs() < 0.1 }
+  })
+}
+
 test "width has no say in whether a breakpoint is flush" with scenarios {
   arguments = "--seed 109 --length 300 --spacing 100 --thickness 4.5 --gap 5 --gap-wander 1.5 "
     + "--bevel 45 --bevel-wander 0 --min-layer 3 --max-layer 3 --min-area 16 "
