@@ -217,10 +217,17 @@ fn check_station_table(report: Str, sections: [Section], recipe: Recipe) {
   }
 }
 
-// A breakpoint is flush just if the old count would be in range too. The tool's areas are rounded,
-// so one that misses the range by less than their unit may have either label.
-fn check_surface(label: Str, bead: Bead, before: Int, layers: Int, recipe: Recipe) {
-  area = bead.layer_area(recipe)
+// A breakpoint is flush just if the old count would be in range too, and the top hardly moves. The
+// tool's areas are rounded, so one that misses the range by less than their unit may have either
+// label.
+fn check_surface(label: Str, bead: Bead, earlier: Bead, layers: Int, recipe: Recipe) {
+  allowed = 0.2 + (bead.position_mm - earlier.position_mm) / 100.0
+  if not is_between(bead.top_mm - earlier.top_mm, -allowed, allowed) {
+    expect label == "step"
+    return
+  }
+
+  (area, before) = (bead.layer_area(recipe), earlier.beads_in_layer)
   (min_area, max_area) = recipe.areas_in(bead.layer, layers)
   (least, most) = (F64(before) * min_area, F64(before) * max_area)
   expect if label == "flush" {
@@ -244,7 +251,13 @@ fn check_breakpoints(report: Str, sections: [Section], recipe: Recipe) {
       (numbers, surface) = rows[listed].cut_last(' ')
       position = beads[0].position_mm.to_fixed(3)
       expect numbers == "L{layer + 1} {station} {position} {before} {beads.size}"
-      check_surface(surface else "", beads[0], before, sections[0].size, recipe)
+      check_surface(
+        surface else "",
+        beads[0],
+        sections[station - 1][layer][0],
+        sections[0].size,
+        recipe,
+      )
     }
   }
 

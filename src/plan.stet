@@ -137,6 +137,18 @@ pub proof fn no_bead_is_too_wide(
   width_never_shrinks(groove)
 }
 
+// At a flush breakpoint, the layer's top never moves by more than 0.2 mm plus a hundredth of the
+// distance from the station before.
+pub proof fn flush_breakpoint_hides_no_jump(plan: Plan, layer: Size, point: Breakpoint) {
+  require layer < plan.layers.size, 1 <= point.station < plan.seam.stations.size
+
+  spec (fills, stations) = (plan.layers[layer].fills, plan.seam.stations)
+  claim if not plan.is_step(layer, point) {
+    100 * (fills[point.station].top - fills[point.station - 1].top).abs()
+      <= 100 * 200 + stations[point.station].position - stations[point.station - 1].position
+  }
+}
+
 // A width limit that a plan already meets doesn't change it, or get the seam refused.
 pub proof fn limit_that_is_met_changes_nothing(seam: Seam, process: Process, limit: BeadWidth) {
   require process.max_width is none
