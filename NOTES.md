@@ -26,6 +26,8 @@
     cap bead's width includes any overlap, and a bead of exactly the limit is allowed.
 12. A recipe without `--max-width` gives exactly the output that it gave before there was one.
 13. A width limit that a plan already meets never changes that plan.
+14. At a `flush` breakpoint, the layer's top never moves by more than 0.2 mm plus a hundredth of the
+    distance from the station before.
 
 ## Other rules
 - The joint is a single V with a root face, welded from one side. Its two bevels wander separately.
@@ -34,8 +36,8 @@
   there has the mouth's corners at its bottom. The mouth is measured between the rounded walls.
 - The plan speaks only at stations. Between a step and the station before it, the old count may be
   out of range. Steps are a last resort, but they're allowed.
-- A breakpoint is flush or a step by its own layer's range of areas alone, even if the overlap or
-  `--max-width` wouldn't allow the old count there.
+- A breakpoint is flush or a step by its own layer's range of areas and its own top alone, even if
+  the overlap or `--max-width` wouldn't allow the old count there.
 - A closed root face belongs to the first layer. So with `--gap 0`, a root face that's as high as
   that layer's greatest thickness is always refused.
 - Stations are at each multiple of the spacing, and at the seam's end. The groove at a position
@@ -61,6 +63,12 @@
 - With an overlap, the layers under the cap aim high enough that the cap needs no more beads at any
   station than the narrowest mouth allows.
 - The cap aims for the cap height, and is only higher where its area or its thickness needs that.
+  At a flush breakpoint, that includes the old count's area.
+- A top may leave its course at one station to make a breakpoint flush, by at most a twentieth of
+  the distance to a neighbor, and never by more than a flush top may move.
+- A plan is made again, with the same number of layers, if a top moves at or just after a breakpoint
+  by more than a flush one may, or by 0.1 mm for each millimeter of seam. Then a listed step is
+  preferred to a jump that's too small to be listed. A plan with smaller moves stays as it is.
 - Sizes across the joint are at most 1000 mm, bevels at most 80° and beads at most 100,000 mm², so
   that the arithmetic is exact.
 - Files are saved before the table is printed. If `--csv` and `--svg` name one file, the tool exits

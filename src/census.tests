@@ -139,12 +139,12 @@ test "thick plates" {
 
 test "narrow grooves" {
   expect census(seed => Family.narrow.recipe(seed))
-    == Census { planned: 246, missed: [], layers: 1_925, breakpoints: 1_225, steps: 657 }
+    == Census { planned: 246, missed: [], layers: 1_925, breakpoints: 1_222, steps: 662 }
 }
 
 test "square grooves" {
   expect census(seed => Family.square.recipe(seed))
-    == Census { planned: 207, missed: [], layers: 611, breakpoints: 486, steps: 305 }
+    == Census { planned: 207, missed: [], layers: 611, breakpoints: 483, steps: 305 }
 }
 
 test "thin plates, with settings for the root and the cap" {
@@ -159,7 +159,7 @@ test "thick plates, with settings for the root and the cap" {
 
 test "narrow grooves, with settings for the root and the cap" {
   expect census(seed => Family.narrow.procedure(seed))
-    == Census { planned: 211, missed: [], layers: 1_633, breakpoints: 703, steps: 291 }
+    == Census { planned: 211, missed: [], layers: 1_633, breakpoints: 702, steps: 293 }
 }
 
 test "square grooves, with settings for the root and the cap" {
@@ -169,25 +169,25 @@ test "square grooves, with settings for the root and the cap" {
 
 test "the default recipe, with beads at most 8 mm wide" {
   expect census(_ => (default_joint, Process { ..samples.arc_process, max_width: 8_000 }))
-    == Census { planned: 250, missed: [], layers: 1_907, breakpoints: 1_139, steps: 0 }
+    == Census { planned: 250, missed: [], layers: 1_907, breakpoints: 736, steps: 22 }
 }
 
 test "thin plates, with a limit on the width" {
   expect census(seed => Family.thin.limited(seed))
-    == Census { planned: 156, missed: [], layers: 384, breakpoints: 103, steps: 57 }
+    == Census { planned: 156, missed: [], layers: 384, breakpoints: 93, steps: 58 }
 }
 
 test "thick plates, with a limit on the width" {
   expect census(seed => Family.thick.limited(seed))
-    == Census { planned: 186, missed: [], layers: 1_034, breakpoints: 210, steps: 28 }
+    == Census { planned: 186, missed: [], layers: 1_034, breakpoints: 189, steps: 28 }
 }
 
 test "narrow grooves, with a limit on the width" {
   expect census(seed => Family.narrow.limited(seed))
-    == Census { planned: 141, missed: [], layers: 951, breakpoints: 684, steps: 259 }
+    == Census { planned: 141, missed: [], layers: 951, breakpoints: 666, steps: 267 }
 }
 
 test "square grooves, with a limit on the width" {
   expect census(seed => Family.square.limited(seed))
-    == Census { planned: 113, missed: [], layers: 288, breakpoints: 239, steps: 112 }
+    == Census { planned: 113, missed: [], layers: 288, breakpoints: 235, steps: 117 }
 }

@@ -17,6 +17,9 @@ const breakpoint_cost = 5.0
 // A breakpoint that leaves a step in the layer's surface is a last resort.
 const step_cost = 1_000.0
 
+// A jump that isn't listed is worse still, since the welder isn't told of it.
+const hidden_jump_cost = 10_000.0
+
 // A bead that's twice the middle area counts as this many millimeters out of level. That's just
 // enough to settle ties in favor of beads that have room to spare.
 const off_middle_weight = 0.001
@@ -66,9 +69,9 @@ fn stretch_cost(site: Site, top: Height, count: Count, process: Process, spacing
   (off_level + off_middle_weight * off_middle) * F64(spacing) / 1_000.0
 }
 
-// The cheapest known way to have `count` beads at a station. `from` is the position of the route
-// that it extends, among those of the station before.
-data Route { count: Count, cost: F64, from: Size }
+// The cheapest known way to have `count` beads at a station, and the top that it has there. `from`
+// is the position of the route that it extends, among those of the station before.
+data Route { count: Count, top: Height, cost: F64, from: Size }
 
 // Returns the cheapest route to `count` beads at this site, or none if they don't fit.
 fn best_route(
@@ -81,8 +84,11 @@ fn best_route(
   claim (result is not none) == (site.top_for(process, count) is not none)
   claim if result is some(route) { route.count == count }
 
-  own_cost = stretch_cost(site, try site.top_for(process, count), count, process, spacing)
-  if earlier.is_empty() { return Route { count, cost: own_cost, from: 0 } }
+  own_top = try site.top_for(process, count)
+  own_cost = stretch_cost(site, own_top, count, process, spacing)
+  if earlier.is_empty() {
+    return Route { count, top: own_top, cost: own_cost, from: 0 }
+  }
 
   // Most routes cost more than keeping the count would, or have no area in common with it. It's
   // much quicker to see that than to look for a flush top.
@@ -96,17 +102,19 @@ fn best_route(
     if is_change and route.cost + breakpoint_cost > keeping and best is not none { continue }
 
     may_be_flush = not areas.layer_areas(route.count, count).is_empty()
-    cost = route.cost
-      + if not is_change {
-        own_cost
-      } else if may_be_flush and site.flush_top(process, route.count, count) is some(top) {
-        breakpoint_cost + stretch_cost(site, top, count, process, spacing)
-      } else {
-        step_cost + own_cost
-      }
+    var top = own_top, added = if is_change { step_cost + own_cost } else { own_cost }
+    if is_change
+        and may_be_flush
+        and site.flush_top(process, route.count, route.top, count) is some(flush) {
+      is_hidden = site.hides_jump(process, route.count, route.top, flush)
+      top = flush
+      added = (if is_hidden { hidden_jump_cost } else { breakpoint_cost })
+        + stretch_cost(site, top, count, process, spacing)
+    }
 
+    cost = route.cost + added
     if best is some(known) and known.cost <= cost { continue }
-    best = Route { count, cost, from }
+    best = Route { count, top, cost, from }
   }
 
   best

@@ -32,6 +32,10 @@ pub fn Band.no_wider_than(self, groove: Groove, width: Int) -> Band? {
 
 pub fn Window.band(self) -> Band { Band { low: @low, high: @high } }
 
+pub fn Window.aiming_at(self, height: Int) -> Window {
+  Window { ..self, aim: height.clamp(@low, @high) }
+}
+
 // Returns the heights that are in the band too, or none if there aren't any.
 pub fn Window.cut_to(self, band: Band) -> Window? {
   (low, high) = (max(@low, band.low), min(@high, band.high))

@@ -3,6 +3,8 @@ import ./beads { Count, Fill }
 import ./fit { AreaRange, Band, Window, nearest_top }
 import ./groove { Groove, Height }
 import ./process { BeadRange, Process, Role }
+import ./seam { Seam }
+import ./surface { detour_limit, flush_limit, wander_limit }
 
 // The room for a new layer at one station: what it lies on, and where its top may be.
 pub data Site {
@@ -12,16 +14,19 @@ pub data Site {
   role: Role,
   layers_above: Size,
   footholds: List<Band>? = none,  // If they're known, the top has to be on one.
+  neighbors: Neighbors? = none,   // If they're known, a change of count has to mind its jumps.
 }
+
+// How far away the stations on either side are.
+pub data Neighbors { behind: Int, ahead: Int }
 
 // Returns the layer's top if it has `count` beads here, or none if they can't keep to their limits.
 pub fn Site.top_for(self, process: Process, count: Count) -> Height? {
-  @flush_top(process, count, count)
+  @shared_top(process, count, count)
 }
 
-// Returns a top that suits both counts, so that the layer can change from one to the other here
-// without a step in its surface. Only the new count has to be narrow enough.
-pub fn Site.flush_top(self, process: Process, before: Count, after: Count) -> Height? {
+// Returns a top that suits both counts. Only the new count has to be narrow enough.
+pub fn Site.shared_top(self, process: Process, before: Count, after: Count) -> Height? {
   claim if result is some(top) {
     @window.low <= top <= @window.high
       and is_in_range(@groove, Fill { bottom: @bottom, top, count: after }, process.areas(@role))
@@ -57,6 +62,41 @@ pub fn Site.flush_top(self, process: Process, before: Count, after: Count) -> He
     (some(one), some(other)) => if (one - top).abs() <= (other - top).abs() { one } else { other }
     (one, other) => one else other
   }
+}
+
+// Returns a top at which the layer can change to `after` beads without a step, if it had `before`
+// beads up to `last_top` at the station before.
+pub fn Site.flush_top(
+  self,
+  process: Process,
+  before: Count,
+  last_top: Height,
+  after: Count,
+) -> Height? {
+  claim result is none or result == @shared_top(process, before, after)
+
+  top = try @shared_top(process, before, after)
+  near = @neighbors else return top
+  if (top - last_top).abs() > flush_limit(near.behind) { return none }
+
+  detour = (top - try @top_for(process, after)).abs()
+  if detour <= detour_limit(min(near.behind, near.ahead)) { top } else { none }
+}
+
+// Returns whether giving up `before` beads makes the layer jump to this flush top. Such a jump is
+// too small to be listed as a step.
+pub fn Site.hides_jump(
+  self,
+  process: Process,
+  before: Count,
+  last_top: Height,
+  top: Height,
+) -> Bool {
+  near = @neighbors else return false
+  if (top - last_top).abs() < wander_limit(near.behind) { return false }
+
+  // It's only the wander if the old count would have moved as far.
+  (top - (@top_for(process, before) else last_top)).abs() > detour_limit(near.behind)
 }
 
 // Returns the most beads that may go on top of this layer, if there's a limit.
@@ -139,7 +179,13 @@ pub fn Layer.lay(sites: [Site], counts: [Count], process: Process) -> Layer? {
   var fills = List<Fill>()
   for index, site in sites {
     (before, count) = (counts[max(index - 1, 0)], counts[index])
-    top = try (site.flush_top(process, before, count) else site.top_for(process, count))
+    flush = if before == count {
+      none
+    } else {
+      site.flush_top(process, before, fills[index - 1].top, count)
+    }
+
+    top = try (flush else site.top_for(process, count))
     fills.push(Fill { bottom: site.bottom, top, count })
   }
 
@@ -171,6 +217,23 @@ pub fn Layer.breakpoints(self) -> List<Breakpoint> {
   }
 
   points
+}
+
+// Returns how far the top moves, up or down, from the station before this one.
+pub fn Layer.move_at(self, station: Size) -> Int {
+  (@fills[station].top - @fills[station - 1].top).abs()
+}
+
+// Returns whether the old count's beads would be in range too, at this breakpoint's top.
+pub fn Layer.suits_both(self, point: Breakpoint, seam: Seam, areas: BeadRange) -> Bool {
+  fill = @fills[point.station]
+  area = seam.stations[point.station].groove.area_between(fill.bottom, fill.top)
+  areas.layer_areas(point.before, point.after).has(area)
+}
+
+pub fn Layer.is_step(self, point: Breakpoint, seam: Seam, areas: BeadRange) -> Bool {
+  not @suits_both(point, seam, areas)
+    or @move_at(point.station) > flush_limit(seam.distance_to(point.station))
 }
 
 // The area that's reported for a bead is in range if its exact share of the layer is.

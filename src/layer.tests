@@ -17,6 +17,23 @@ test "a breakpoint is flush if it can be, and otherwise a step" {
   expect tops([10, 16], [1, 2]) == [2_000, 2_000]
 }
 
+// Returns the tops of a layer that minds its jumps, at stations that are `distance` apart.
+fn careful_tops(widths: [Int], counts: [Count], distance: Int) -> List<Height>? {
+  neighbors = Neighbors { behind: distance, ahead: distance }
+  sites = square_sites(widths, 500).map(site => Site { ..site, neighbors })
+  Layer.lay(sites, counts, samples.arc_process)?.fills.map(fill => fill.top)
+}
+
+test "a careful layer only leaves its course a little, to make a breakpoint flush" {
+  // Going down by 0.35 mm is flush from 15 mm away.
+  expect careful_tops([30, 40, 40], [3, 4, 4], 15_000) == [2_000, 1_650, 2_000]
+  expect careful_tops([30, 40, 40], [3, 4, 4], 14_999) == [2_000, 2_000, 2_000]
+
+  // Going down by 0.059 mm is flush anywhere, but it has to come back up again.
+  expect careful_tops([30, 34, 34], [3, 4, 4], 1_180) == [2_000, 1_941, 2_000]
+  expect careful_tops([30, 34, 34], [3, 4, 4], 1_179) == [2_000, 2_000, 2_000]
+}
+
 test "counts that don't fit are refused" { expect tops([10, 15], [1, 1]) is none }
 
 test "a layer sinks to keep its beads narrow enough, and only the new count has to be" {
@@ -31,8 +48,8 @@ test "a layer sinks to keep its beads narrow enough, and only the new count has 
   expect site.top_for(Process { ..process, max_width: 14_000 }, 1) == 2_000
   expect site.top_for(Process { ..process, max_width: 13_999 }, 1) == 1_999
   expect site.top_for(Process { ..process, max_width: 12_999 }, 1) is none
-  expect site.flush_top(Process { ..process, max_width: 7_000 }, 1, 2) == 2_000
-  expect site.flush_top(Process { ..process, max_width: 7_000 }, 2, 1) is none
+  expect site.shared_top(Process { ..process, max_width: 7_000 }, 1, 2) == 2_000
+  expect site.shared_top(Process { ..process, max_width: 7_000 }, 2, 1) is none
 }
 
 test "a layer leaves a whole number of beads for those above it" {

@@ -313,7 +313,8 @@ test "the cap doesn't jump to make a breakpoint flush" with scenarios {
   })
 }
 
-test "width has no say in whether a breakpoint is flush" with scenarios {
+test "a breakpoint is flush if its top stays put, though the old count would be too wide"
+    with scenarios {
   arguments = "--seed 109 --length 300 --spacing 100 --thickness 4.5 --gap 5 --gap-wander 1.5 "
     + "--bevel 45 --bevel-wander 0 --min-layer 3 --max-layer 3 --min-area 16 "
     + "--max-area 36 --max-width 11"
@@ -653,7 +654,7 @@ test "the README's procedure keeps the rules, and has no steps" with scenarios {
   })
 }
 
-test "the README's 40 mm plate at 12 mm, and the default at 8 mm, have plans with no steps"
+test "the README's 40 mm plate at 12 mm, and the default at 8 mm, only have steps that they need"
     with scenarios {
   usual = Recipe { seed: each(1, 2, 3), length: 2_000.0, spacing: 20.0 }
   recipe = each(
@@ -669,6 +670,23 @@ test "the README's 40 mm plate at 12 mm, and the default at 8 mm, have plans wit
     },
   )
 
+  // In eight layers, this seam starts with no room for a fourth cap bead, and soon needs one.
+  needed: List<Text> = if recipe.seed == 2 and recipe.max_width == 8.0 {
+    ["L8 7 140.000 3 4 step"]
+  } else {
+    []
+  }
+
+  with_tool(() => {
+    ran = run_audited(recipe)
+    expect ran.exit_code == 0
+    expect audit.lines_under(ran.stdout, "Breakpoints").filter(row => row.ends_with(" step"))
+      == needed
+  })
+}
+
+test "another --layer may avoid a step" with scenarios {
+  recipe = Recipe { seed: 2, length: 2_000.0, spacing: 20.0, max_width: 8.0, layer: 3.8 }
   with_tool(() => {
     ran = run_audited(recipe)
     expect ran.exit_code == 0 and not ran.stdout.contains(" step\n")

@@ -3,10 +3,11 @@ import ./beads { Fill, lanes }
 import ./counts
 import ./footholds { Footholds, root_tops }
 import ./groove { Groove, Height, width_never_shrinks }
-import ./layer { Breakpoint, Layer, Site, is_in_range, is_narrow_enough, may_have }
+import ./layer { Breakpoint, Layer, Neighbors, Site, is_in_range, is_narrow_enough, may_have }
 import ./levels { may_span }
 import ./process { BeadWidth, Process, Role, RootPass }
 import ./seam { Seam, Station }
+import ./surface
 
 pub type Plan {
   pub readonly seam: Seam,
@@ -228,7 +229,7 @@ fn search(seam: Seam, process: Process, patience: Waste = usual_patience) -> Lis
         continue
       }
 
-      layers = stack(seam, layer_count, process, footholds: none) catch dead_end {
+      layers = smooth_stack(seam, layer_count, process, footholds: none) catch dead_end {
         // These limits may only be met at the top of each stack, so first see what's possible.
         if needs_survey { possible = survey(seam, layer_counts, process).1 }
         needs_survey = false
@@ -274,20 +275,28 @@ fn search_footholds(seam: Seam, layer_counts: [Int], process: Process) -> List<L
   if process.root is none and areas.min_area == areas.max_area { return none }
 
   // The first number of layers usually does, and it's quicker to survey for it alone.
-  first = stack_on_footholds(seam, layer_counts[0], process) catch _ { none }
+  first = smooth_stack(
+    seam,
+    layer_counts[0],
+    process,
+    footholds_for(seam, layer_counts[0], process),
+  ) catch _ {
+    none
+  }
+
   if first is not none { return first }
 
   (footholds, allowed_counts) = survey(seam, layer_counts, process)
   for layer_count in allowed_counts.filter(count => count != layer_counts[0]) {
-    layers = stack(seam, layer_count, process, footholds) catch _ { continue }
+    layers = smooth_stack(seam, layer_count, process, footholds) catch _ { continue }
     return layers
   }
 
   none
 }
 
-fn stack_on_footholds(seam: Seam, layer_count: Int, process: Process) -> List<Layer> {
-  stack(seam, layer_count, process, survey(seam, [layer_count], process).0)
+fn footholds_for(seam: Seam, layer_count: Int, process: Process) -> List<Footholds> {
+  survey(seam, [layer_count], process).0
 }
 
 fn require_root_fits(station: Station, process: Process) {
@@ -316,27 +325,71 @@ fn survey(seam: Seam, layer_counts: [Int], process: Process) -> (List<Footholds>
 // Returns the layers at one station, from the root up.
 pub fn Plan.fills_at(self, station: Size) -> List<Fill> { @layers.map(each => each.fills[station]) }
 
-// Returns whether the beads that end at this breakpoint could not have reached the new top, so that
-// the layer's surface jumps there.
+// Returns whether the beads that end at this breakpoint could not have reached the new top, or the
+// top jumps there.
 pub fn Plan.is_step(self, layer: Size, point: Breakpoint) -> Bool {
   spec here = @layers[layer].fills[point.station]
   spec areas = @process.areas(@process.role(layer, @layers.size))
-  spec groove_here = @seam.stations[point.station].groove
+  spec groove = @seam.stations[point.station].groove
+  spec rise = here.top - @layers[layer].fills[point.station - 1].top
+  spec distance =
+    @seam.stations[point.station].position - @seam.stations[point.station - 1].position
   claim result
-    == not (is_in_range(groove_here, Fill { ..here, count: point.before }, areas)
-      and is_in_range(groove_here, Fill { ..here, count: point.after }, areas))
+    == not (is_in_range(groove, Fill { ..here, count: point.before }, areas)
+      and is_in_range(groove, Fill { ..here, count: point.after }, areas)
+      and 100 * rise.abs() <= 100 * 200 + distance)
 
-  (groove, fill) = (@seam.stations[point.station].groove, @layers[layer].fills[point.station])
-  area = groove.area_between(fill.bottom, fill.top)
-  role = @process.role(layer, @layers.size)
-  not @process.areas(role).layer_areas(point.before, point.after).has(area)
+  @layers[layer].is_step(point, @seam, @process.areas(@process.role(layer, @layers.size)))
 }
 
 // A layer didn't fit on those below it, which have this many beads at all stations together.
 data DeadEnd { beads: Int }
 
+// What a stack does to keep its tops from jumping.
+type Care =
+  | careless          // It takes a breakpoint to be flush at any top that suits both counts.
+  | at_breakpoints    // It goes by how far the top moves, there and on its way back.
+  | at_footholds_too  // It also eases each layer onto its footholds.
+
+// Stacks the layers, and stacks them again with more care if a top jumps. The careless stack comes
+// first, so that seeds with no jump keep their plans, and it's the only one whose failure counts.
+// So jumps never change the number of layers, or get a seam refused.
+fn smooth_stack(
+  seam: Seam,
+  layer_count: Int,
+  process: Process,
+  footholds: [Footholds]?,
+) -> List<Layer> {
+  require layer_count >= 1, process.root is none or layer_count >= 2
+  claim if succeeds { is_weld(result, seam, process) }
+
+  first = stack(seam, layer_count, process, footholds, :careless)
+  if not surface.may_jump(first, seam, process)
+      and not surface.jumps_under_flush(first, seam, process) {
+    return first
+  }
+
+  mended = stack(seam, layer_count, process, footholds, :at_breakpoints) catch _ { none }
+  if mended is some(layers) and not surface.jumps_under_flush(layers, seam, process) {
+    return layers
+  }
+
+  known = footholds_for(seam, layer_count, process) catch _ { return mended else first }
+  eased = stack(seam, layer_count, process, known, :at_footholds_too) catch _ {
+    return mended else first
+  }
+
+  if surface.jumps_under_flush(eased, seam, process) { mended else eased } else { eased }
+}
+
 // If it's given each station's footholds, it ends every layer on one.
-fn stack(seam: Seam, layer_count: Int, process: Process, footholds: [Footholds]?) -> List<Layer> {
+fn stack(
+  seam: Seam,
+  layer_count: Int,
+  process: Process,
+  footholds: [Footholds]?,
+  care: Care,
+) -> List<Layer> {
   require layer_count >= 1, process.root is none or layer_count >= 2
   claim if succeeds {
     result.size == layer_count
@@ -364,7 +417,7 @@ fn stack(seam: Seam, layer_count: Int, process: Process, footholds: [Footholds]?
     }
 
     role = process.role(index, layer_count)
-    sites = sites_on(seam.stations, bottoms, role, layer_count - index - 1, process, footholds)
+    sites = sites_on(seam, bottoms, role, layer_count - index - 1, process, footholds, care)
     chosen = counts.choose(sites, process, seam.joint.spacing) catch _ {
       fail DeadEnd { beads: layers.sum(laid => laid.fills.sum(fill => fill.count)) }
     }
@@ -379,17 +432,18 @@ fn stack(seam: Seam, layer_count: Int, process: Process, footholds: [Footholds]?
 
 // Returns the room for the next layer at each station.
 fn sites_on(
-  stations: [Station],
+  seam: Seam,
   bottoms: [Height],
   role: Role,
   layers_above: Size,
   process: Process,
   footholds: [Footholds]?,
+  care: Care,
 ) -> List<Site> {
-  require bottoms.size == stations.size
-  claim result.size == stations.size
+  require bottoms.size == seam.stations.size
+  claim result.size == seam.stations.size
   claim every index, site in result {
-    site.groove == stations[index].groove
+    site.groove == seam.stations[index].groove
       and site.bottom == bottoms[index]
       and site.role == role
       and may_span(site.groove, role, site.bottom, site.window.low, process)
@@ -401,6 +455,7 @@ fn sites_on(
         or site.window.high <= site.groove.thickness)
   }
 
+  stations = seam.stations
   average_bottom = bottoms.sum() / bottoms.size
   cap_start = levels.lowest_cap_start(stations, process)
   average = average_groove(stations)
@@ -409,13 +464,30 @@ fn sites_on(
     level = levels.raised_for_width(level, stations, average, average_bottom, role, process)
   }
 
-  List.filled_by(stations.size, index => {
+  sites = List.filled_by(stations.size, index => {
     (groove, bottom) = (stations[index].groove, bottoms[index])
     window = levels.window(groove, bottom, level, role, layers_above, process)
       else panic("each layer leaves room for those above it")
     bands = footholds.map(known => known[index].within(window, layers_above))
-    Site { groove, bottom, window, role, layers_above, footholds: bands }
+    neighbors = if care is :careless { none } else { neighbors_of(seam, index) }
+    Site { groove, bottom, window, role, layers_above, footholds: bands, neighbors }
   })
+
+  if care is not :at_footholds_too { return sites }
+
+  aims = surface.eased_aims(sites, seam)
+  List.filled_by(sites.size, index => Site {
+    ..sites[index],
+    window: sites[index].window.aiming_at(aims[index]),
+  })
+}
+
+// At either end of the seam, the one neighbor counts for both.
+fn neighbors_of(seam: Seam, station: Size) -> Neighbors {
+  Neighbors {
+    behind: seam.distance_to(max(station, 1)),
+    ahead: seam.distance_to(min(station + 1, seam.stations.size - 1)),
+  }
 }
 
 fn average_groove(stations: [Station]) -> Groove {

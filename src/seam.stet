@@ -61,6 +61,11 @@ pub type Seam {
       and (station.right_bevel - @joint.bevel).abs() <= @joint.bevel_wander
   }
 
+// Returns how far a station is from the one before it.
+pub fn Seam.distance_to(self, station: Size) -> Int {
+  @stations[station].position - @stations[station - 1].position
+}
+
 // One smooth, random curve: a line through a field of noise.
 type Wander { noise: perlin.Noise, start: F64, lane: F64 }
 

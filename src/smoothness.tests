@@ -99,3 +99,31 @@ test "no top jumps without a step in varied procedures" {
     expect_smooth(joint, process, u64(seed))
   }
 }
+
+test "a fill layer doesn't jump to make room for a cap whose breakpoint is flush" {
+  // At 699 mm the width calls for a fourth cap bead, which needs the layer below to be 1 mm lower.
+  joint = Joint {
+    ..fine_joint,
+    length: 1_000_000,
+    thickness: 20_500,
+    root_face: 300,
+    gap: 2_300,
+    gap_wander: 500,
+    bevel: 1_560,
+    bevel_wander: 130,
+    cap_overlap: 2_300,
+  }
+
+  process = Process {
+    min_area: 15_000_000,
+    max_area: 22_500_000,
+    layer: 3_900,
+    min_layer: 1_200,
+    max_layer: 5_000,
+    cap_height: 300,
+    max_reinforcement: 800,
+    max_width: 6_050,
+  }
+
+  expect unlisted_jumps(Plan.new(seam.generate(joint, 18_899), process), 100) == []
+}
