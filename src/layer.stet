@@ -107,8 +107,19 @@ fn Site.most_beads_above(self) -> Int? {
 // Returns the top nearest to the aim that gives the layer an allowed area, and is in one of
 // `bands`.
 fn Site.top_on(self, bands: [Band], window: Window, allowed: AreaRange) -> Height? {
-  tops = bands.filter_map(band => nearest_top(@groove, @bottom, try window.cut_to(band), allowed))
-  tops.min_by(top => (top - window.aim).abs())
+  claim if result is some(top) {
+    window.low <= top <= window.high and allowed.has(@groove.area_between(@bottom, top))
+  }
+
+  var best: Height? = none
+  for band in bands {
+    part = window.cut_to(band) else continue
+    top = nearest_top(@groove, @bottom, part, allowed) else continue
+    if best is some(known) and (known - window.aim).abs() <= (top - window.aim).abs() { continue }
+    best = top
+  }
+
+  best
 }
 
 // Returns a top that gives the layer an allowed area, and leaves room for just `beads` above it.

@@ -150,18 +150,18 @@ pub proof fn flush_breakpoint_hides_no_jump(plan: Plan, layer: Size, point: Brea
   }
 }
 
-// A width limit that a plan already meets doesn't change it, or get the seam refused.
+// A width limit that a plan already meets doesn't change it.
 pub proof fn limit_that_is_met_changes_nothing(seam: Seam, process: Process, limit: BeadWidth) {
   require process.max_width is none
 
   spec limited = Process { ..process, max_width: limit }
-  claim if (Plan.new(seam, process).layers catch _ { none }) is some(layers) {
-    if every layer in layers {
+  claim if Plan.new(seam, process) returns plain {
+    if every layer in plain.layers {
       every index, fill in layer.fills {
         seam.stations[index].groove.walls_at(fill.top).width() <= fill.count * limit
       }
     } {
-      (Plan.new(seam, limited).layers catch _ { none }) == layers
+      if Plan.new(seam, limited) returns other { other.layers == plain.layers }
     }
   }
 }
@@ -175,6 +175,11 @@ pub type NoPlan =
 
 pub fn Plan.new(take seam: Seam, process: Process) -> Plan uses nothing {
   claim if succeeds { result.seam == old seam and result.process == process }
+
+  // The seam isn't refused over a limit that its plan meets.
+  claim if search(old seam, Process { ..process, max_width: none }) returns free {
+    if keeps_width(free, (old seam).stations, process) { succeeds and result.layers == free }
+  }
 
   // A width limit steers the search, so it's only given one that would be broken otherwise.
   if process.max_width is not none {
