@@ -1,9 +1,10 @@
 # Notes
 
 ## Open questions about the spec
-- `--max-width` asks for more beads in "every layer", but a root pass is one bead (rule 8), and an
-  overlap limits the cap's count (rule 9). Should either give way? For now both hold, and a seam
-  that would need more beads there is refused.
+- May the cap rise at one station so that the old count fits too, and its breakpoint is `flush`?
+  It's only to be above the cap height where its area needs that, but plans with no jump are to stay
+  as they are, and about one default seam in twenty has such a rise, of up to 0.3 mm. For now it
+  may, within the limit under "Other rules".
 
 ## Rules that must always hold
 1. The number of beads in a layer changes only at a breakpoint that the plan lists, and it does
@@ -20,11 +21,12 @@
    face, and is never the final layer.
 9. With an overlap, only the cap goes above the plate's surface, and its count times the overlap is
    at most the mouth's width at each station.
-10. A recipe with no root pass, cap range or overlap gives exactly the output that it gave before
-    there were such options.
+10. A recipe keeps its output from one version to the next, unless a ticket names a fault that
+    touches it.
 11. With `--max-width`, no bead is wider than that at any station, between its two top corners. A
     cap bead's width includes any overlap, and a bead of exactly the limit is allowed.
-12. A recipe without `--max-width` gives exactly the output that it gave before there was one.
+12. A seam that has had a plan still gets one, within all of its limits. None is refused over a
+    jump.
 13. A width limit that a plan already meets never changes that plan.
 14. At a `flush` breakpoint, the layer's top never moves by more than 0.2 mm plus a hundredth of the
     distance from the station before.
@@ -34,8 +36,6 @@
 - Above the plate's surface, the weld has upright edges, and is wider than the groove's mouth by the
   overlap on each side. At the surface itself it's as wide as the mouth, so a cap that starts just
   there has the mouth's corners at its bottom. The mouth is measured between the rounded walls.
-- The plan speaks only at stations. Between a step and the station before it, the old count may be
-  out of range. Steps are a last resort, but they're allowed.
 - A breakpoint is flush or a step by its own layer's range of areas and its own top alone, even if
   the overlap or `--max-width` wouldn't allow the old count there.
 - A closed root face belongs to the first layer. So with `--gap 0`, a root face that's as high as
@@ -64,11 +64,12 @@
   station than the narrowest mouth allows.
 - The cap aims for the cap height, and is only higher where its area or its thickness needs that.
   At a flush breakpoint, that includes the old count's area.
-- A top may leave its course at one station to make a breakpoint flush, by at most a twentieth of
-  the distance to a neighbor, and never by more than a flush top may move.
-- A plan is made again, with the same number of layers, if a top moves at or just after a breakpoint
-  by more than a flush one may, or by 0.1 mm for each millimeter of seam. Then a listed step is
-  preferred to a jump that's too small to be listed. A plan with smaller moves stays as it is.
+- A top may leave its course at one station to make a breakpoint flush. The plan is made again, with
+  the same number of layers, if a top then moves by more than a flush one may, or by 0.1 mm for each
+  millimeter of seam, or if the cap comes back by half that. A plan with smaller moves stays as it
+  is.
+- In a plan that's made again, a top leaves its course by at most 0.05 mm for each millimeter of
+  seam, and a listed step is preferred to a jump that's too small to be listed.
 - Sizes across the joint are at most 1000 mm, bevels at most 80° and beads at most 100,000 mm², so
   that the arithmetic is exact.
 - Files are saved before the table is printed. If `--csv` and `--svg` name one file, the tool exits

@@ -46,16 +46,24 @@ they'd be too wide. Narrow beads have to be thicker to keep their area, so the p
 layers than `--layer` would give it. If the plan without the option keeps to the limit, you get that
 same plan. It's made first, so a run with the option can take twice as long.
 
-A root pass is still one bead, and an overlap still limits the cap's count. If either would need
-more beads, the seam is refused. Width has no say in whether a breakpoint is `flush` or a `step`.
+A root pass is still one bead, and an overlap still limits the cap's count. Neither gives way to
+`--max-width`, so if either would need more beads, the seam is refused.
 
 ## Reading the plan
 [test/seed-4.txt](test/seed-4.txt) is a short sample. Its heading and its stations give the whole
 recipe, and the wavelength is left out only if it's 600 mm.
 
 Stations count from 0, and layers from 1 at the root. A count holds from its breakpoint up to the
-next one. At a `flush` breakpoint the old count and the new one both fit at the same height, and at
-a `step` the layer's surface jumps.
+next one. A breakpoint is a `step` if the old count's area would be out of range there, or if its
+layer's top differs from the station before by more than 0.2 mm plus a hundredth of the distance
+between them, for any reason. Otherwise it's `flush`. At a station with no `step`, tops move only as
+the groove's wander calls for.
+
+Steps are a last resort only within the chosen layers. Another `--layer` may avoid one:
+`--seed 2 --max-width 8` has a step, and with `--layer 3.8` it has none.
+
+Areas and widths hold only at stations, and a wide spacing can hide a jump. Use a finer `--spacing`
+before you weld from a plan. Only memory limits the number of stations.
 
 The CSV has a row for each bead at each station, with its area and its four corners. Heights are
 from the plates' underside, and offsets from the middle of the gap. A bead takes an equal share of
@@ -79,6 +87,12 @@ which the weld can be finished, and keeps every layer to those. Such a plan tend
 steps, and a wider range of areas helps. On a large seam, the second search gets its turn as soon as
 the first has spent a few seconds on numbers of layers that didn't work.
 
+If a top jumps at or just after a breakpoint that suits both counts, the same number of layers is
+stacked again, to avoid the jump or else list it as a `step`. A fill layer that has to make room for
+another count above it is eased there over several stations. A seam is never refused over a jump, so
+if neither works, one is left unlisted. Between nearly upright walls, the wander itself can move a
+top by most of a millimeter per station, above all where `--max-width` holds a layer down.
+
 ## How long it takes
 A 100 m seam in 40 mm plate, with a station every millimeter, takes under 2 s, or about 9 s with
 beads of 20 to 21 mm². The time grows with the number of stations times the beads at each. These are
@@ -98,7 +112,9 @@ Proved, for every plan that's made, at every station:
 - With `--max-width`, no bead is wider than that between its two top corners, or anywhere below.
 - If the plan without `--max-width` keeps to a limit, that limit gives the same layers.
 - A layer's count changes at each of its breakpoints, and nowhere else.
-- A breakpoint is a `step` just when keeping the old count would put the beads' area out of range.
+- A breakpoint is a `step` just when keeping the old count would put the beads' area out of range,
+  or its layer's top moves by more than 0.2 mm plus a hundredth of the distance from the station
+  before.
 - The beads of a layer reach from wall to wall, meet without overlapping, and are equally wide to
   within a micrometer, at any height.
 - The walls stand where the station's gap, its slopes and the overlap put them, and enclose the area
@@ -116,8 +132,7 @@ Proved, for every plan that's made, at every station:
   its bevel's tangent is only tested, for all 8,001 bevels.
 
 Those rules say nothing of the seam between two stations, where a bead may be too wide or out of its
-range. Nor do they say that a layer's surface is smooth: with `--max-width` it can jump at or just
-after a `flush` breakpoint, so a plan with no `step` may still have jumps.
+range. Of how a top moves from one station to the next, they only cover a breakpoint's own layer.
 
 Proved of the search, though not that it finds a plan whenever there is one:
 - It lists every number of layers that could end in the cap, in order of how near the cap height
@@ -132,8 +147,9 @@ Proved of the search, though not that it finds a plan whenever there is one:
 
 Proved of the command: if it finds no plan, it exits with 1, saves nothing, and prints nothing on
 standard output. If it's given two files, it saves neither until the system has said that they
-aren't the same existing file. Making the seam and the plan can't read the clock, a file or the
-system's random numbers.
+aren't the same existing file, and it writes nothing until each has passed the check against the
+table's file. That check itself is only tested. Making the seam and the plan can't read the clock, a
+file or the system's random numbers.
 
 The proofs stop at the plan, before it's turned into text. They're about runs that finish, and don't
 rule out a crash or running out of memory.
@@ -145,6 +161,10 @@ Only tested:
 - That a seam is only refused if it has no plan, and that the refusal names the right place. A slow
   search of every 0.1 mm checks both, on generated recipes whose fill and cap areas range over 1 mm²
   or more.
+- That no top jumps at a station with no `step`, and that the cap is no higher than it needs to be.
+  That's checked on 460 fixed recipes with a station every millimeter.
+- That a narrow range of areas is planned in time, and that hurrying the search loses no plan.
+  `slow/ranges.sh` times more of them than the other scripts do.
 - That a plan has few breakpoints. The refusals, layers, breakpoints and steps of 3,500 fixed
   recipes are counted exactly. On short seams, a layer's counts are compared with all others.
 - That the options reach the recipe, and that the table, the CSV and the SVG show the plan

@@ -1,6 +1,6 @@
 #!/bin/sh
-# However narrow the range of areas is, down to half a percent, each of these seams gets a plan within
-# 15 s. This takes two minutes, so the gate leaves it out. Run it with PROGRAM=out/groovefill.
+# However narrow the range of areas is, down to half a percent, each of these seams gets a plan
+# within 15 s. This takes two minutes, so the gate leaves it out. Set PROGRAM to the built tool.
 set -eu
 
 for seam in \

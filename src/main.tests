@@ -1009,6 +1009,22 @@ test "a cap doesn't get more beads than its overlap allows, to keep them narrow"
   })
 }
 
+test "neither a root pass nor an overlap gives way to the width limit" with scenarios {
+  (arguments, reason) = each(
+    ("--gap 6 --gap-wander 0 --root-min-area 7 --root-max-area 30", "root pass"),
+    (
+      "{fixed_layers} --thickness 6 --root-face 0 --gap 3 --min-area 8 --max-area 19 "
+        + "--cap-min-area 13 --cap-max-area 19 --cap-overlap 3.5",
+      "--max-width",
+    ),
+  )
+
+  with_tool(() => {
+    ran = run_command("{arguments} --max-width 5")
+    expect ran.exit_code == 1 and ran.stdout == "" and ran.stderr.contains(reason)
+  })
+}
+
 test "each kind of refusal names --max-width just if it's given" with scenarios {
   (arguments, reason) = each(
     ("{square} --min-layer 5 --layer 5 --max-layer 5", "no whole number of layers"),
