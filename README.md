@@ -57,7 +57,7 @@ Stations count from 0, and layers from 1 at the root. A count holds from its bre
 next one. A breakpoint is a `step` if the old count's area would be out of range there, or if its
 layer's top differs from the station before by more than 0.2 mm plus a hundredth of the distance
 between them, for any reason. Otherwise it's `flush`. At a station with no `step`, tops move only as
-the groove's wander calls for.
+the groove's wander calls for, unless the planner can neither avoid a jump nor list it.
 
 Steps are a last resort only within the chosen layers. Another `--layer` may avoid one:
 `--seed 2 --max-width 8` has a step, and with `--layer 3.8` it has none.
