@@ -59,6 +59,11 @@ layer's top differs from the station before by more than 0.2 mm plus a hundredth
 between them, for any reason. Otherwise it's `flush`. At a station with no `step`, tops move only as
 the groove's wander calls for, unless the planner can neither avoid a jump nor list it.
 
+The cap aims for the cap height, and is only higher where its area or its thickness needs that. It
+may also rise at one station so that the old count fits there too, which makes a breakpoint `flush`.
+About one default seam in twenty has such a rise, of up to 0.3 mm. The cap still keeps to the
+allowed reinforcement, and to the limit on how far a `flush` top may move.
+
 Steps are a last resort only within the chosen layers. Another `--layer` may avoid one:
 `--seed 2 --max-width 8` has a step, and with `--layer 3.8` it has none.
 
