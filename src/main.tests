@@ -93,6 +93,26 @@ test "a cap has its own range and an overlap" with scenarios {
   expect_report(arguments, expected)
 }
 
+test "a weld of one layer is all cap, and keeps to the cap's range" with scenarios {
+  arguments = "{fixed_layers} --thickness 3 --root-face 0 --gap 4 --cap-height 0 "
+    + "--max-reinforcement 0 --min-area 90 --max-area 99 --cap-min-area 6 --cap-max-area 8"
+  expected = """
+    Seam 1: 20 mm long in 3 mm plate, root face 0 mm, gap 4 ± 0 mm, bevels 45 ± 0°
+    Beads 90 to 99 mm², layers 3 to 3 mm thick (3 preferred), cap 0 to 0 mm high
+    Cap beads 6 to 8 mm², overlap 0 mm
+
+    Beads per station (L1 is the root layer, and * marks a breakpoint)
+    station   at mm  gap mm  left °  right °  L1   beads  least mm²  most mm²  cap mm
+          0   0.000   4.000   45.00    45.00   3       3       7.00      7.00   0.000
+          1  20.000   4.000   45.00    45.00   3       3       7.00      7.00   0.000
+
+    Breakpoints
+    None: each layer keeps its count.
+
+    """
+  expect_report(arguments, expected)
+}
+
 test "a root pass goes through a closed root face that's thicker than a layer" with scenarios {
   arguments = "{fixed_layers} --thickness 14 --root-face 7 --gap 0 --min-area 19 --max-area 28 "
     + "--root-min-area 8 --root-max-area 12 --root-min-layer 10 --root-max-layer 10"
@@ -297,6 +317,29 @@ test "a breakpoint is flush if its top moves by just 0.7 mm in 50 mm" with scena
 
     """
   expect_report("{rising_cap} --cap-height 1.603", expected)
+}
+
+test "the first layer's breakpoint is a step if the old count would be out of range"
+    with scenarios {
+  arguments = "--seed 73 --length 250 --spacing 100 --thickness 4.5 --root-face 1 --gap 7 "
+    + "--bevel 40 --min-layer 3 --max-layer 3 --min-area 15 --max-area 29"
+  expected = """
+    Seam 73: 250 mm long in 4.5 mm plate, root face 1 mm, gap 7 ± 2 mm, bevels 40 ± 5°
+    Beads 15 to 29 mm², layers 3 to 3 mm thick (3 preferred), cap 1.5 to 3 mm high
+
+    Beads per station (L1 is the root layer, and * marks a breakpoint)
+    station    at mm  gap mm  left °  right °  L1   L2   beads  least mm²  most mm²  cap mm
+          0    0.000   8.813   43.13    42.79   2    2       4      15.08     21.95   1.500
+          1  100.000   8.130   41.89    42.93   1*   2       3      20.76     28.04   1.500
+          2  200.000   8.032   40.10    39.88   1    2       3      19.91     27.45   1.500
+          3  250.000   8.305   39.39    37.65   1    2       3      19.92     28.10   1.500
+
+    Breakpoints
+    layer  station    at mm  from  to  surface
+       L1        1  100.000     2   1     step
+
+    """
+  expect_report(arguments, expected)
 }
 
 test "the cap doesn't jump to make a breakpoint flush" with scenarios {
@@ -853,6 +896,31 @@ test "each option in --help changes the heading, so that a printout gives its re
   })
 }
 
+test "a CSV that's sent to standard output comes before the table" with scenarios {
+  arguments = "{fixed_layers} --thickness 4 --root-face 0 --gap 4 --csv /dev/stdout"
+  expected = """
+    station,position_mm,gap_mm,left_bevel_deg,right_bevel_deg,layer,beads_in_layer,bead,area_mm2,bottom_mm,bottom_left_mm,bottom_right_mm,top_mm,top_left_mm,top_right_mm
+    0,0.000,4.000,45.00,45.00,1,1,1,21.00,0.000,-2.000,2.000,3.000,-5.000,5.000
+    0,0.000,4.000,45.00,45.00,2,2,1,17.50,3.000,-5.000,0.000,6.000,-6.000,0.000
+    0,0.000,4.000,45.00,45.00,2,2,2,17.50,3.000,0.000,5.000,6.000,0.000,6.000
+    1,20.000,4.000,45.00,45.00,1,1,1,21.00,0.000,-2.000,2.000,3.000,-5.000,5.000
+    1,20.000,4.000,45.00,45.00,2,2,1,17.50,3.000,-5.000,0.000,6.000,-6.000,0.000
+    1,20.000,4.000,45.00,45.00,2,2,2,17.50,3.000,0.000,5.000,6.000,0.000,6.000
+    Seam 1: 20 mm long in 4 mm plate, root face 0 mm, gap 4 ± 0 mm, bevels 45 ± 0°
+    Beads 16 to 22 mm², layers 3 to 3 mm thick (3 preferred), cap 1.5 to 3 mm high
+
+    Beads per station (L1 is the root layer, and * marks a breakpoint)
+    station   at mm  gap mm  left °  right °  L1   L2   beads  least mm²  most mm²  cap mm
+          0   0.000   4.000   45.00    45.00   1    2       3      17.50     21.00   2.000
+          1  20.000   4.000   45.00    45.00   1    2       3      17.50     21.00   2.000
+
+    Breakpoints
+    None: each layer keeps its count.
+
+    """
+  expect_report(arguments, expected)
+}
+
 test "the drawing has the key sections, or all of them if asked" with scenarios {
   with_tool(() => {
     expect run_command("{square} --spacing 1 --svg key.svg").exit_code == 0
@@ -870,6 +938,16 @@ test "the drawing doesn't replace the CSV" with scenarios {
     ran = run_command("{square} --csv out --svg ./out")
     expect ran.exit_code == 2 and ran.stderr.contains("--csv and --svg are the same file")
     expect (read_file("out") else "").starts_with("station,")
+  })
+}
+
+test "a new file that's named for both outputs ends up holding the CSV" with scenarios {
+  with_tool(() => {
+    ran = run_command("--csv plan.out --svg plan.out")
+    expect ran.exit_code == 2 and ran.stdout == "" and ran.stderr.contains("same file")
+
+    expect run_command("--csv beads.csv").exit_code == 0
+    expect read_file("plan.out") == read_file("beads.csv")
   })
 }
 
@@ -958,6 +1036,27 @@ test "a refusal says if the stations need different numbers of layers" with scen
   with_tool(() => {
     expect run_audited(layers_differ).stderr
       .contains("no one number of layers fills the groove all the way from 0 to 400 mm")
+  })
+}
+
+test "a refusal says if the stations differ, though they're far apart" with scenarios {
+  arguments = "--seed 19 --length 400 --spacing 200 --thickness 12 --gap 5 --bevel 0 "
+    + "--bevel-wander 0 --min-area 17 --max-area 21"
+  with_tool(() => {
+    ran = run_command(arguments)
+    expect ran.exit_code == 1 and ran.stdout == ""
+    expect ran.stderr.contains(
+      "no one number of layers fills the groove all the way from 0 to 400 mm"
+    )
+  })
+}
+
+test "a refusal says if no whole number of layers ends in the cap" with scenarios {
+  with_tool(() => {
+    // Two layers end below the cap height, and three past the reinforcement.
+    ran = run_command("--thickness 10 --layer 5 --min-layer 5 --max-layer 5")
+    expect ran.exit_code == 1 and ran.stdout == ""
+    expect ran.stderr.contains("no whole number of layers")
   })
 }
 
