@@ -1,13 +1,11 @@
-// Stacks layers from the root to the cap.
+// A plan for a seam, and the rules that every plan keeps.
 import ./beads { Fill, lanes }
-import ./counts
-import ./footholds { Footholds, root_tops }
-import ./groove { Groove, Height, width_never_shrinks }
-import ./layer { Breakpoint, Layer, Neighbors, Site, is_in_range, is_narrow_enough, may_have }
+import ./groove { Height, width_never_shrinks }
+import ./layer { Breakpoint, Layer, is_in_range, is_narrow_enough, may_have }
 import ./levels { may_span }
 import ./process { BeadWidth, Process, Role, RootPass }
 import ./seam { Seam, Station }
-import ./surface
+import ./search { find_layers }
 
 pub type Plan {
   pub readonly seam: Seam,
@@ -56,7 +54,7 @@ pub spec fn lies_on(upper: Layer, lower: Layer) -> Bool {
 }
 
 // Says that these layers keep all of a Plan's rules.
-spec fn is_weld(layers: [Layer], seam: Seam, process: Process) -> Bool {
+pub spec fn is_weld(layers: [Layer], seam: Seam, process: Process) -> Bool {
   layers.size >= 1
     and (process.root is none or layers.size >= 2)
     and (every index, layer in layers {
@@ -177,19 +175,19 @@ pub fn Plan.new(take seam: Seam, process: Process) -> Plan uses nothing {
   claim if succeeds { result.seam == old seam and result.process == process }
 
   // The seam isn't refused over a limit that its plan meets.
-  claim if search(old seam, Process { ..process, max_width: none }) returns free {
+  claim if find_layers(old seam, Process { ..process, max_width: none }) returns free {
     if keeps_width(free, (old seam).stations, process) { succeeds and result.layers == free }
   }
 
   // A width limit steers the search, so it's only given one that would be broken otherwise.
   if process.max_width is not none {
-    unlimited = search(seam, Process { ..process, max_width: none }) catch _ { none }
+    unlimited = find_layers(seam, Process { ..process, max_width: none }) catch _ { none }
     if unlimited is some(layers) and keeps_width(layers, seam.stations, process) {
       return Plan { seam, process, layers }
     }
   }
 
-  layers = search(seam, process)
+  layers = find_layers(seam, process)
   Plan { seam, process, layers }
 }
 
@@ -210,123 +208,6 @@ fn keeps_width(layers: [Layer], stations: [Station], process: Process) -> Bool {
   true
 }
 
-// Returns the layers of a weld, with the first number of them for which it finds one.
-fn search(seam: Seam, process: Process, patience: Waste = usual_patience) -> List<Layer> {
-  claim if succeeds { is_weld(result, seam, process) }
-
-  // The stations all have the same heights, and only differ in their widths.
-  layer_counts = levels.layer_counts(seam.stations[0].groove, process)
-  if layer_counts.is_empty() {
-    require_root_fits(seam.stations[0], process)
-    fail NoPlan.layers_miss_cap
-  }
-
-  // The quick search suits most seams. It comes first, so that their seeds keep their plans. It
-  // leaves until last any number of layers that has too little room for narrow beads.
-  has_width_limit = process.max_width is not none
-  var needs_survey = has_width_limit or process.cap_areas is not none or seam.joint.cap_overlap > 0
-  average = average_groove(seam.stations)
-  var possible = copy layer_counts, waste = Waste {}
-  for is_roomy in [true, false] {
-    for layer_count in layer_counts {
-      if has_width_limit and not possible.has(layer_count) { continue }
-      if levels.has_room_for_width(seam.stations, average, layer_count, process) != is_roomy {
-        continue
-      }
-
-      layers = smooth_stack(seam, layer_count, process, footholds: none) catch dead_end {
-        // These limits may only be met at the top of each stack, so first see what's possible.
-        if needs_survey { possible = survey(seam, layer_counts, process).1 }
-        needs_survey = false
-
-        // With a narrow range of areas, most stacks get stuck just short of the cap. If the second
-        // search can't tell either, one of the rest may still be lucky.
-        was_patient = not waste.has_reached(patience)
-        waste = Waste { stacks: waste.stacks + 1, beads: waste.beads + dead_end.beads }
-        if was_patient and waste.has_reached(patience) {
-          if search_footholds(seam, layer_counts, process) is some(found) { return found }
-        }
-
-        continue
-      }
-
-      return layers
-    }
-  }
-
-  search_footholds(seam, layer_counts, process) else fail NoPlan.areas_too_close
-}
-
-// The stacks that the quick search has thrown away, and their beads at all stations together.
-data Waste { stacks: Int = 0, beads: Int = 0 }
-
-// After this much, the second search gets its turn early. That's a few seconds' work, which isn't
-// timed by a clock because a recipe always has to give the same plan.
-const usual_patience = Waste { stacks: 3, beads: 10_000_000 }
-
-fn Waste.has_reached(self, limit: Waste) -> Bool {
-  @stacks >= limit.stacks and @beads >= limit.beads
-}
-
-// The quick search can lay a layer that leaves those above it stuck, which keeping to the footholds
-// rules out. This fails if they show that there's no plan, and returns none if there's no telling.
-fn search_footholds(seam: Seam, layer_counts: [Int], process: Process) -> List<Layer>? {
-  require layer_counts.size >= 1
-  require layer_counts.all(count => count >= if process.root is none { 1 } else { 2 })
-  claim if succeeds and result is some(layers) { is_weld(layers, seam, process) }
-
-  // They're bands of heights, so they say nothing if every bead has to have one exact area.
-  areas = process.all_areas()
-  if process.root is none and areas.min_area == areas.max_area { return none }
-
-  // The first number of layers usually does, and it's quicker to survey for it alone.
-  first = smooth_stack(
-    seam,
-    layer_counts[0],
-    process,
-    footholds_for(seam, layer_counts[0], process),
-  ) catch _ {
-    none
-  }
-
-  if first is not none { return first }
-
-  (footholds, allowed_counts) = survey(seam, layer_counts, process)
-  for layer_count in allowed_counts.filter(count => count != layer_counts[0]) {
-    layers = smooth_stack(seam, layer_count, process, footholds) catch _ { continue }
-    return layers
-  }
-
-  none
-}
-
-fn footholds_for(seam: Seam, layer_count: Int, process: Process) -> List<Footholds> {
-  survey(seam, [layer_count], process).0
-}
-
-fn require_root_fits(station: Station, process: Process) {
-  if process.root is some(pass) and root_tops(station.groove, pass, process) is none {
-    fail NoPlan.no_root_pass(station.position)
-  }
-}
-
-// Returns each station's footholds, and those of `layer_counts` that every station allows. It fails
-// at the first station that leaves none.
-fn survey(seam: Seam, layer_counts: [Int], process: Process) -> (List<Footholds>, List<Int>) {
-  var footholds = List<Footholds>(), allowed = copy layer_counts
-  for station in seam.stations {
-    require_root_fits(station, process)
-    here = Footholds.new(station.groove, process, layer_counts.max())
-    if not layer_counts.any(count => here.allow(count)) { fail NoPlan.unfillable(station.position) }
-
-    allowed.retain(count => here.allow(count))
-    if allowed.is_empty() { fail NoPlan.layer_counts_differ(station.position) }
-    footholds.push(here)
-  }
-
-  (footholds, allowed)
-}
-
 // Returns the layers at one station, from the root up.
 pub fn Plan.fills_at(self, station: Size) -> List<Fill> { @layers.map(each => each.fills[station]) }
 
@@ -345,161 +226,4 @@ pub fn Plan.is_step(self, layer: Size, point: Breakpoint) -> Bool {
       and 100 * rise.abs() <= 100 * 200 + distance)
 
   @layers[layer].is_step(point, @seam, @process.areas(@process.role(layer, @layers.size)))
-}
-
-// A layer didn't fit on those below it, which have this many beads at all stations together.
-data DeadEnd { beads: Int }
-
-// What a stack does to keep its tops from jumping.
-type Care =
-  | careless          // It takes a breakpoint to be flush at any top that suits both counts.
-  | at_breakpoints    // It goes by how far the top moves, there and on its way back.
-  | at_footholds_too  // It also eases each layer onto its footholds.
-
-// Stacks the layers, and stacks them again with more care if a top jumps. The careless stack comes
-// first, so that seeds with no jump keep their plans, and it's the only one whose failure counts.
-// So jumps never change the number of layers, or get a seam refused.
-fn smooth_stack(
-  seam: Seam,
-  layer_count: Int,
-  process: Process,
-  footholds: [Footholds]?,
-) -> List<Layer> {
-  require layer_count >= 1, process.root is none or layer_count >= 2
-  claim if succeeds { is_weld(result, seam, process) }
-
-  first = stack(seam, layer_count, process, footholds, :careless)
-  if not surface.may_jump(first, seam, process)
-      and not surface.jumps_under_flush(first, seam, process) {
-    return first
-  }
-
-  mended = stack(seam, layer_count, process, footholds, :at_breakpoints) catch _ { none }
-  if mended is some(layers) and not surface.jumps_under_flush(layers, seam, process) {
-    return layers
-  }
-
-  known = footholds_for(seam, layer_count, process) catch _ { return mended else first }
-  eased = stack(seam, layer_count, process, known, :at_footholds_too) catch _ {
-    return mended else first
-  }
-
-  if surface.jumps_under_flush(eased, seam, process) { mended else eased } else { eased }
-}
-
-// If it's given each station's footholds, it ends every layer on one.
-fn stack(
-  seam: Seam,
-  layer_count: Int,
-  process: Process,
-  footholds: [Footholds]?,
-  care: Care,
-) -> List<Layer> {
-  require layer_count >= 1, process.root is none or layer_count >= 2
-  claim if succeeds {
-    result.size == layer_count
-      and (every index, layer in result {
-        keeps_to_process(layer, process.role(index, layer_count), seam.stations, process)
-      })
-      and (every fill in result[0].fills { fill.bottom == 0 })
-      and (every index in 1..result.size { lies_on(result[index], result[index - 1]) })
-      and every fill in result[result.size - 1].fills {
-        fill.top >= seam.joint.thickness + process.cap_height
-      }
-  }
-
-  var layers = List<Layer>(), bottoms: List<Height> = List.filled(seam.stations.size, 0)
-  for index in 0..layer_count {
-    invariant if index == 0 {
-      every bottom in bottoms { bottom == 0 }
-    } else {
-      (every fill in layers[0].fills { fill.bottom == 0 })
-        and every at, fill in layers[index - 1].fills { bottoms[at] == fill.top }
-    }
-
-    invariant if index == layer_count {
-      every bottom in bottoms { bottom >= seam.joint.thickness + process.cap_height }
-    }
-
-    role = process.role(index, layer_count)
-    sites = sites_on(seam, bottoms, role, layer_count - index - 1, process, footholds, care)
-    chosen = counts.choose(sites, process, seam.joint.spacing) catch _ {
-      fail DeadEnd { beads: layers.sum(laid => laid.fills.sum(fill => fill.count)) }
-    }
-
-    layer = Layer.lay(sites, chosen, process) else panic("the counts were chosen to fit")
-    bottoms = layer.fills.map(fill => fill.top)
-    layers.push(layer)
-  }
-
-  layers
-}
-
-// Returns the room for the next layer at each station.
-fn sites_on(
-  seam: Seam,
-  bottoms: [Height],
-  role: Role,
-  layers_above: Size,
-  process: Process,
-  footholds: [Footholds]?,
-  care: Care,
-) -> List<Site> {
-  require bottoms.size == seam.stations.size
-  claim result.size == seam.stations.size
-  claim every index, site in result {
-    site.groove == seam.stations[index].groove
-      and site.bottom == bottoms[index]
-      and site.role == role
-      and may_span(site.groove, role, site.bottom, site.window.low, process)
-      and may_span(site.groove, role, site.bottom, site.window.high, process)
-      and site.window.high <= site.groove.thickness + process.max_reinforcement
-      and (layers_above > 0 or site.window.low >= site.groove.thickness + process.cap_height)
-      and (layers_above == 0
-        or site.groove.overlap == 0
-        or site.window.high <= site.groove.thickness)
-  }
-
-  stations = seam.stations
-  average_bottom = bottoms.sum() / bottoms.size
-  cap_start = levels.lowest_cap_start(stations, process)
-  average = average_groove(stations)
-  var level = levels.level(average, average_bottom, role, layers_above, process, cap_start)
-  if role is :fill {
-    level = levels.raised_for_width(level, stations, average, average_bottom, role, process)
-  }
-
-  sites = List.filled_by(stations.size, index => {
-    (groove, bottom) = (stations[index].groove, bottoms[index])
-    window = levels.window(groove, bottom, level, role, layers_above, process)
-      else panic("each layer leaves room for those above it")
-    bands = footholds.map(known => known[index].within(window, layers_above))
-    neighbors = if care is :careless { none } else { neighbors_of(seam, index) }
-    Site { groove, bottom, window, role, layers_above, footholds: bands, neighbors }
-  })
-
-  if care is not :at_footholds_too { return sites }
-
-  aims = surface.eased_aims(sites, seam)
-  List.filled_by(sites.size, index => Site {
-    ..sites[index],
-    window: sites[index].window.aiming_at(aims[index]),
-  })
-}
-
-// At either end of the seam, the one neighbor counts for both.
-fn neighbors_of(seam: Seam, station: Size) -> Neighbors {
-  Neighbors {
-    behind: seam.distance_to(max(station, 1)),
-    ahead: seam.distance_to(min(station + 1, seam.stations.size - 1)),
-  }
-}
-
-fn average_groove(stations: [Station]) -> Groove {
-  Groove {
-    ..stations[0].groove,
-    gap: stations.sum(each => each.groove.gap) / stations.size,
-    left_slope: stations.sum(each => each.groove.left_slope) / stations.size,
-    right_slope: stations.sum(each => each.groove.right_slope) / stations.size,
-  }
 }

@@ -3,6 +3,7 @@ import ./model
 import ./process { BeadRange, RootPass }
 import ./samples { arc_process }
 import ./seam { Joint }
+import ./search { Waste }
 
 fn plan_for(joint: Joint, process: Process, seed: u64 = 1) -> Plan {
   Plan.new(seam.generate(joint, seed), process)
@@ -250,14 +251,14 @@ test "turning to the second search early loses no plan, and changes no refusal" 
     }
 
     hurried: NoPlan? = {
-      _ = search(generated, process, Waste { stacks: 1 })
+      _ = find_layers(generated, process, Waste { stacks: 1 })
       none
     } catch e {
       e
     }
 
     patient: NoPlan? = {
-      _ = search(generated, process)
+      _ = find_layers(generated, process)
       none
     } catch e {
       e

@@ -1,0 +1,78 @@
+// Works out the room that a new layer has at each station, on top of those below it.
+import ./footholds { Footholds }
+import ./groove { Groove, Height }
+import ./layer { Neighbors, Site }
+import ./levels { may_span }
+import ./process { Process, Role }
+import ./seam { Seam, Station }
+import ./stacking { Care }
+import ./surface
+
+// Returns the room for the next layer at each station.
+pub fn sites_on(
+  seam: Seam,
+  bottoms: [Height],
+  role: Role,
+  layers_above: Size,
+  process: Process,
+  footholds: [Footholds]?,
+  care: Care,
+) -> List<Site> {
+  require bottoms.size == seam.stations.size
+  claim result.size == seam.stations.size
+  claim every index, site in result {
+    site.groove == seam.stations[index].groove
+      and site.bottom == bottoms[index]
+      and site.role == role
+      and may_span(site.groove, role, site.bottom, site.window.low, process)
+      and may_span(site.groove, role, site.bottom, site.window.high, process)
+      and site.window.high <= site.groove.thickness + process.max_reinforcement
+      and (layers_above > 0 or site.window.low >= site.groove.thickness + process.cap_height)
+      and (layers_above == 0
+        or site.groove.overlap == 0
+        or site.window.high <= site.groove.thickness)
+  }
+
+  stations = seam.stations
+  average_bottom = bottoms.sum() / bottoms.size
+  cap_start = levels.lowest_cap_start(stations, process)
+  average = average_groove(stations)
+  var level = levels.level(average, average_bottom, role, layers_above, process, cap_start)
+  if role is :fill {
+    level = levels.raised_for_width(level, stations, average, average_bottom, role, process)
+  }
+
+  sites = List.filled_by(stations.size, index => {
+    (groove, bottom) = (stations[index].groove, bottoms[index])
+    window = levels.window(groove, bottom, level, role, layers_above, process)
+      else panic("each layer leaves room for those above it")
+    bands = footholds.map(known => known[index].within(window, layers_above))
+    neighbors = if care is :careless { none } else { neighbors_of(seam, index) }
+    Site { groove, bottom, window, role, layers_above, footholds: bands, neighbors }
+  })
+
+  if care is not :at_footholds_too { return sites }
+
+  aims = surface.eased_aims(sites, seam)
+  List.filled_by(sites.size, index => Site {
+    ..sites[index],
+    window: sites[index].window.aiming_at(aims[index]),
+  })
+}
+
+// At either end of the seam, the one neighbor counts for both.
+fn neighbors_of(seam: Seam, station: Size) -> Neighbors {
+  Neighbors {
+    behind: seam.distance_to(max(station, 1)),
+    ahead: seam.distance_to(min(station + 1, seam.stations.size - 1)),
+  }
+}
+
+pub fn average_groove(stations: [Station]) -> Groove {
+  Groove {
+    ..stations[0].groove,
+    gap: stations.sum(each => each.groove.gap) / stations.size,
+    left_slope: stations.sum(each => each.groove.left_slope) / stations.size,
+    right_slope: stations.sum(each => each.groove.right_slope) / stations.size,
+  }
+}

@@ -1,0 +1,99 @@
+// Stacks a given number of layers, from the root to the cap.
+import ./counts
+import ./footholds { Footholds }
+import ./groove { Height }
+import ./layer { Layer }
+import ./plan { is_weld, keeps_to_process, lies_on }
+import ./process { Process }
+import ./seam { Seam }
+import ./sites { sites_on }
+import ./surface
+import ./survey { footholds_for }
+
+// A layer didn't fit on those below it, which have this many beads at all stations together.
+pub data DeadEnd { beads: Int }
+
+// What a stack does to keep its tops from jumping.
+pub type Care =
+  | careless          // It takes a breakpoint to be flush at any top that suits both counts.
+  | at_breakpoints    // It goes by how far the top moves, there and on its way back.
+  | at_footholds_too  // It also eases each layer onto its footholds.
+
+// Stacks the layers, and stacks them again with more care if a top jumps. The careless stack comes
+// first, so that seeds with no jump keep their plans, and it's the only one whose failure counts.
+// So jumps never change the number of layers, or get a seam refused.
+pub fn smooth_stack(
+  seam: Seam,
+  layer_count: Int,
+  process: Process,
+  footholds: [Footholds]?,
+) -> List<Layer> {
+  require layer_count >= 1, process.root is none or layer_count >= 2
+  claim if succeeds { is_weld(result, seam, process) }
+
+  first = stack(seam, layer_count, process, footholds, :careless)
+  if not surface.may_jump(first, seam, process)
+      and not surface.jumps_under_flush(first, seam, process) {
+    return first
+  }
+
+  mended = stack(seam, layer_count, process, footholds, :at_breakpoints) catch _ { none }
+  if mended is some(layers) and not surface.jumps_under_flush(layers, seam, process) {
+    return layers
+  }
+
+  known = footholds_for(seam, layer_count, process) catch _ { return mended else first }
+  eased = stack(seam, layer_count, process, known, :at_footholds_too) catch _ {
+    return mended else first
+  }
+
+  if surface.jumps_under_flush(eased, seam, process) { mended else eased } else { eased }
+}
+
+// If it's given each station's footholds, it ends every layer on one.
+fn stack(
+  seam: Seam,
+  layer_count: Int,
+  process: Process,
+  footholds: [Footholds]?,
+  care: Care,
+) -> List<Layer> {
+  require layer_count >= 1, process.root is none or layer_count >= 2
+  claim if succeeds {
+    result.size == layer_count
+      and (every index, layer in result {
+        keeps_to_process(layer, process.role(index, layer_count), seam.stations, process)
+      })
+      and (every fill in result[0].fills { fill.bottom == 0 })
+      and (every index in 1..result.size { lies_on(result[index], result[index - 1]) })
+      and every fill in result[result.size - 1].fills {
+        fill.top >= seam.joint.thickness + process.cap_height
+      }
+  }
+
+  var layers = List<Layer>(), bottoms: List<Height> = List.filled(seam.stations.size, 0)
+  for index in 0..layer_count {
+    invariant if index == 0 {
+      every bottom in bottoms { bottom == 0 }
+    } else {
+      (every fill in layers[0].fills { fill.bottom == 0 })
+        and every at, fill in layers[index - 1].fills { bottoms[at] == fill.top }
+    }
+
+    invariant if index == layer_count {
+      every bottom in bottoms { bottom >= seam.joint.thickness + process.cap_height }
+    }
+
+    role = process.role(index, layer_count)
+    sites = sites_on(seam, bottoms, role, layer_count - index - 1, process, footholds, care)
+    chosen = counts.choose(sites, process, seam.joint.spacing) catch _ {
+      fail DeadEnd { beads: layers.sum(laid => laid.fills.sum(fill => fill.count)) }
+    }
+
+    layer = Layer.lay(sites, chosen, process) else panic("the counts were chosen to fit")
+    bottoms = layer.fills.map(fill => fill.top)
+    layers.push(layer)
+  }
+
+  layers
+}

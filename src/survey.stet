@@ -1,0 +1,32 @@
+// Finds the footholds all along a seam, or the first place that shows that it has no plan.
+import ./footholds { Footholds, root_tops }
+import ./plan { NoPlan }
+import ./process { Process }
+import ./seam { Seam, Station }
+
+pub fn footholds_for(seam: Seam, layer_count: Int, process: Process) -> List<Footholds> {
+  survey(seam, [layer_count], process).0
+}
+
+pub fn require_root_fits(station: Station, process: Process) {
+  if process.root is some(pass) and root_tops(station.groove, pass, process) is none {
+    fail NoPlan.no_root_pass(station.position)
+  }
+}
+
+// Returns each station's footholds, and those of `layer_counts` that every station allows. It fails
+// at the first station that leaves none.
+pub fn survey(seam: Seam, layer_counts: [Int], process: Process) -> (List<Footholds>, List<Int>) {
+  var footholds = List<Footholds>(), allowed = copy layer_counts
+  for station in seam.stations {
+    require_root_fits(station, process)
+    here = Footholds.new(station.groove, process, layer_counts.max())
+    if not layer_counts.any(count => here.allow(count)) { fail NoPlan.unfillable(station.position) }
+
+    allowed.retain(count => here.allow(count))
+    if allowed.is_empty() { fail NoPlan.layer_counts_differ(station.position) }
+    footholds.push(here)
+  }
+
+  (footholds, allowed)
+}
