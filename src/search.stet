@@ -1,4 +1,9 @@
 // Looks for a number of layers that can be stacked into a weld.
+//
+// There are two searches. The quick one stacks each number in turn, and can lay a layer that leaves
+// those above it stuck. The second surveys the seam first and keeps to its footholds, which rules
+// that out. They may give different plans, so the order of their turns has to stay as it is.
+import ./groove { Groove }
 import ./layer { Layer }
 import ./levels
 import ./plan { NoPlan, is_weld }
@@ -6,7 +11,7 @@ import ./process { Process }
 import ./seam { Seam }
 import ./sites { average_groove }
 import ./stacking { smooth_stack }
-import ./survey { footholds_for, require_root_fits, survey }
+import ./survey { Survey, footholds_for, require_fillable, require_root_fits }
 
 // Returns the layers of a weld, with the first number of them for which it finds one.
 pub fn find_layers(seam: Seam, process: Process, patience: Waste = usual_patience) -> List<Layer> {
@@ -19,40 +24,26 @@ pub fn find_layers(seam: Seam, process: Process, patience: Waste = usual_patienc
     fail NoPlan.layers_miss_cap
   }
 
-  // The quick search suits most seams. It comes first, so that their seeds keep their plans. It
-  // leaves until last any number of layers that has too little room for narrow beads.
-  has_width_limit = process.max_width is not none
-  var needs_survey = has_width_limit or process.cap_areas is not none or seam.joint.cap_overlap > 0
-  average = average_groove(seam.stations)
-  var possible = copy layer_counts, waste = Waste {}
-  for is_roomy in [true, false] {
-    for layer_count in layer_counts {
-      if has_width_limit and not possible.has(layer_count) { continue }
-      if levels.has_room_for_width(seam.stations, average, layer_count, process) != is_roomy {
-        continue
-      }
+  // The first stack suits most seams.
+  var quick = QuickSearch.new(seam, layer_counts)
+  if quick.resume(seam, process, until: Waste { stacks: 1 }) is some(layers) { return layers }
 
-      layers = smooth_stack(seam, layer_count, process, footholds: none) catch dead_end {
-        // These limits may only be met at the top of each stack, so first see what's possible.
-        if needs_survey { possible = survey(seam, layer_counts, process).1 }
-        needs_survey = false
-
-        // With a narrow range of areas, most stacks get stuck just short of the cap. If the second
-        // search can't tell either, one of the rest may still be lucky.
-        was_patient = not waste.has_reached(patience)
-        waste = Waste { stacks: waste.stacks + 1, beads: waste.beads + dead_end.beads }
-        if was_patient and waste.has_reached(patience) {
-          if search_footholds(seam, layer_counts, process) is some(found) { return found }
-        }
-
-        continue
-      }
-
-      return layers
-    }
+  // These limits may only be met at the top of each stack, so see what's possible before making
+  // more. A survey refuses a seam that has no plan. Only with a width limit does it also rule out
+  // numbers of layers, since that changes the waste, and so which search gives the plan.
+  if process.max_width is not none {
+    quick.keep_only(Survey.new(seam, layer_counts, process).layer_counts)
+  } else if process.cap_areas is not none or seam.joint.cap_overlap > 0 {
+    require_fillable(seam, layer_counts, process)
   }
 
-  search_footholds(seam, layer_counts, process) else fail NoPlan.areas_too_close
+  if quick.resume(seam, process, until: patience) is some(layers) { return layers }
+
+  // With a narrow range of areas, most stacks get stuck just short of the cap.
+  if search_footholds(seam, layer_counts, process) is some(layers) { return layers }
+
+  // The second search can't tell either, but one of the remaining stacks may still be lucky.
+  quick.resume(seam, process, until: none) else fail NoPlan.areas_too_close
 }
 
 // The stacks that the quick search has thrown away, and their beads at all stations together.
@@ -66,32 +57,80 @@ fn Waste.has_reached(self, limit: Waste) -> Bool {
   @stacks >= limit.stacks and @beads >= limit.beads
 }
 
-// The quick search can lay a layer that leaves those above it stuck, which keeping to the footholds
-// rules out. This fails if they show that there's no plan, and returns none if there's no telling.
+// How far the quick search has come.
+type QuickSearch {
+  average: Groove,
+  untried: Deque<Int>,    // Numbers of layers, in order of preference.
+  postponed: Deque<Int>,  // Those that have too little room for narrow beads, and come last.
+  waste: Waste,
+}
+
+fn QuickSearch.new(seam: Seam, layer_counts: [Int]) -> QuickSearch {
+  var untried = Deque<Int>()
+  for count in layer_counts { untried.push_back(count) }
+  QuickSearch {
+    average: average_groove(seam.stations),
+    untried,
+    postponed: Deque(),
+    waste: Waste {},
+  }
+}
+
+// Returns the first stack that makes a weld. It stops with none once the search as a whole has
+// wasted as much as `until`, or has tried every number of layers.
+fn QuickSearch.resume(edit self, seam: Seam, process: Process, until: Waste?) -> List<Layer>? {
+  claim if result is some(layers) { is_weld(layers, seam, process) }
+
+  loop {
+    if until is some(limit) and @waste.has_reached(limit) { return none }
+
+    layer_count = try @next_layer_count(seam, process)
+    layers = smooth_stack(seam, layer_count, process, footholds: none) catch dead_end {
+      @waste = Waste { stacks: @waste.stacks + 1, beads: @waste.beads + dead_end.beads }
+      continue
+    }
+
+    return layers
+  }
+}
+
+// Checking for room is slow on a thick plate, so a number is only checked when its turn comes.
+fn QuickSearch.next_layer_count(edit self, seam: Seam, process: Process) -> Int? {
+  while @untried.pop_front() is some(count) {
+    if levels.has_room_for_width(seam.stations, @average, count, process) { return count }
+    @postponed.push_back(count)
+  }
+
+  @postponed.pop_front()
+}
+
+fn QuickSearch.keep_only(edit self, layer_counts: [Int]) {
+  @untried.retain(count => layer_counts.has(count))
+  @postponed.retain(count => layer_counts.has(count))
+}
+
+// The second search. It fails if the footholds show that there's no plan, and returns none if
+// there's no telling.
 fn search_footholds(seam: Seam, layer_counts: [Int], process: Process) -> List<Layer>? {
   require layer_counts.size >= 1
   require layer_counts.all(count => count >= if process.root is none { 1 } else { 2 })
   claim if succeeds and result is some(layers) { is_weld(layers, seam, process) }
 
-  // They're bands of heights, so they say nothing if every bead has to have one exact area.
+  // Footholds are bands of heights, so they say nothing if every bead has to have one exact area.
   areas = process.all_areas()
   if process.root is none and areas.min_area == areas.max_area { return none }
 
   // The first number of layers usually does, and it's quicker to survey for it alone.
-  first = smooth_stack(
-    seam,
-    layer_counts[0],
-    process,
-    footholds_for(seam, layer_counts[0], process),
-  ) catch _ {
+  preferred = layer_counts[0]
+  first = smooth_stack(seam, preferred, process, footholds_for(seam, preferred, process)) catch _ {
     none
   }
 
   if first is not none { return first }
 
-  (footholds, allowed_counts) = survey(seam, layer_counts, process)
-  for layer_count in allowed_counts.filter(count => count != layer_counts[0]) {
-    layers = smooth_stack(seam, layer_count, process, footholds) catch _ { continue }
+  survey = Survey.new(seam, layer_counts, process)
+  for layer_count in survey.layer_counts.filter(count => count != preferred) {
+    layers = smooth_stack(seam, layer_count, process, survey.footholds) catch _ { continue }
     return layers
   }
 

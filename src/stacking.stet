@@ -60,19 +60,16 @@ fn stack(
 ) -> List<Layer> {
   require layer_count >= 1, process.root is none or layer_count >= 2
   claim if succeeds {
-    result.size == layer_count
-      and (every index, layer in result {
-        keeps_to_process(layer, process.role(index, layer_count), seam.stations, process)
-      })
-      and (every fill in result[0].fills { fill.bottom == 0 })
-      and (every index in 1..result.size { lies_on(result[index], result[index - 1]) })
-      and every fill in result[result.size - 1].fills {
-        fill.top >= seam.joint.thickness + process.cap_height
-      }
+    result.size == layer_count and is_weld(result, seam, process)
   }
 
   var layers = List<Layer>(), bottoms: List<Height> = List.filled(seam.stations.size, 0)
   for index in 0..layer_count {
+    invariant every at, laid in layers {
+      keeps_to_process(laid, process.role(at, layer_count), seam.stations, process)
+    }
+
+    invariant every at in 1..layers.size { lies_on(layers[at], layers[at - 1]) }
     invariant if index == 0 {
       every bottom in bottoms { bottom == 0 }
     } else {

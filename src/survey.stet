@@ -4,19 +4,13 @@ import ./plan { NoPlan }
 import ./process { Process }
 import ./seam { Seam, Station }
 
-pub fn footholds_for(seam: Seam, layer_count: Int, process: Process) -> List<Footholds> {
-  survey(seam, [layer_count], process).0
+pub data Survey {
+  footholds: List<Footholds>,  // For each station.
+  layer_counts: List<Int>,     // Those that every station allows.
 }
 
-pub fn require_root_fits(station: Station, process: Process) {
-  if process.root is some(pass) and root_tops(station.groove, pass, process) is none {
-    fail NoPlan.no_root_pass(station.position)
-  }
-}
-
-// Returns each station's footholds, and those of `layer_counts` that every station allows. It fails
-// at the first station that leaves none.
-pub fn survey(seam: Seam, layer_counts: [Int], process: Process) -> (List<Footholds>, List<Int>) {
+// Fails at the first station that leaves none of `layer_counts`.
+pub fn Survey.new(seam: Seam, layer_counts: [Int], process: Process) -> Survey {
   var footholds = List<Footholds>(), allowed = copy layer_counts
   for station in seam.stations {
     require_root_fits(station, process)
@@ -28,5 +22,20 @@ pub fn survey(seam: Seam, layer_counts: [Int], process: Process) -> (List<Footho
     footholds.push(here)
   }
 
-  (footholds, allowed)
+  Survey { footholds, layer_counts: allowed }
+}
+
+pub fn footholds_for(seam: Seam, layer_count: Int, process: Process) -> List<Footholds> {
+  Survey.new(seam, [layer_count], process).footholds
+}
+
+// Fails if none of these numbers of layers can fill the whole seam.
+pub fn require_fillable(seam: Seam, layer_counts: [Int], process: Process) {
+  _ = Survey.new(seam, layer_counts, process)
+}
+
+pub fn require_root_fits(station: Station, process: Process) {
+  if process.root is some(pass) and root_tops(station.groove, pass, process) is none {
+    fail NoPlan.no_root_pass(station.position)
+  }
 }
