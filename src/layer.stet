@@ -2,9 +2,9 @@
 import ./beads { Count, Fill }
 import ./fit { AreaRange, Band, Window, nearest_top }
 import ./groove { Groove, Height }
+import ./jumps { Move }
 import ./process { BeadRange, Process, Role }
 import ./seam { Seam }
-import ./surface { detour_limit, flush_limit, wander_limit }
 
 // The room for a new layer at one station: what it lies on, and where its top may be.
 pub data Site {
@@ -77,10 +77,10 @@ pub fn Site.flush_top(
 
   top = try @shared_top(process, before, after)
   near = @neighbors else return top
-  if (top - last_top).abs() > flush_limit(near.behind) { return none }
+  if Move(last_top, top, near.behind).is_too_far_for_flush() { return none }
 
-  detour = (top - try @top_for(process, after)).abs()
-  if detour <= detour_limit(min(near.behind, near.ahead)) { top } else { none }
+  detour = Move(try @top_for(process, after), top, min(near.behind, near.ahead))
+  if detour.is_too_far_for_detour() { none } else { top }
 }
 
 // Returns whether giving up `before` beads makes the layer jump to this flush top. Such a jump is
@@ -93,10 +93,10 @@ pub fn Site.hides_jump(
   top: Height,
 ) -> Bool {
   near = @neighbors else return false
-  if (top - last_top).abs() < wander_limit(near.behind) { return false }
+  if not Move(last_top, top, near.behind).is_too_far_for_wander() { return false }
 
   // It's only the wander if the old count would have moved as far.
-  (top - (@top_for(process, before) else last_top)).abs() > detour_limit(near.behind)
+  Move(@top_for(process, before) else last_top, top, near.behind).is_too_far_for_detour()
 }
 
 // Returns the most beads that may go on top of this layer, if there's a limit.
@@ -230,9 +230,9 @@ pub fn Layer.breakpoints(self) -> List<Breakpoint> {
   points
 }
 
-// Returns how far the top moves, up or down, from the station before this one.
-pub fn Layer.move_at(self, station: Size) -> Int {
-  (@fills[station].top - @fills[station - 1].top).abs()
+// Returns how the top moves from the station before this one.
+pub fn Layer.move_at(self, station: Size, seam: Seam) -> Move {
+  Move(@fills[station - 1].top, @fills[station].top, seam.distance_to(station))
 }
 
 // Returns whether the old count's beads would be in range too, at this breakpoint's top.
@@ -243,8 +243,7 @@ pub fn Layer.suits_both(self, point: Breakpoint, seam: Seam, areas: BeadRange) -
 }
 
 pub fn Layer.is_step(self, point: Breakpoint, seam: Seam, areas: BeadRange) -> Bool {
-  not @suits_both(point, seam, areas)
-    or @move_at(point.station) > flush_limit(seam.distance_to(point.station))
+  not @suits_both(point, seam, areas) or @move_at(point.station, seam).is_too_far_for_flush()
 }
 
 // The area that's reported for a bead is in range if its exact share of the layer is.

@@ -1,12 +1,12 @@
 // Works out the room that a new layer has at each station, on top of those below it.
 import ./footholds { Footholds }
 import ./groove { Groove, Height }
+import ./jumps
 import ./layer { Neighbors, Site }
 import ./levels { may_span }
 import ./process { Process, Role }
 import ./seam { Seam, Station }
 import ./stacking { Care }
-import ./surface
 
 // Returns the room for the next layer at each station.
 pub fn sites_on(
@@ -53,7 +53,7 @@ pub fn sites_on(
 
   if care is not :at_footholds_too { return sites }
 
-  aims = surface.eased_aims(sites, seam)
+  aims = jumps.eased_aims(sites, seam)
   List.filled_by(sites.size, index => Site {
     ..sites[index],
     window: sites[index].window.aiming_at(aims[index]),

@@ -2,12 +2,12 @@
 import ./counts
 import ./footholds { Footholds }
 import ./groove { Height }
+import ./jumps
 import ./layer { Layer }
 import ./plan { is_weld, keeps_to_process, lies_on }
 import ./process { Process }
 import ./seam { Seam }
 import ./sites { sites_on }
-import ./surface
 import ./survey { footholds_for }
 
 // A layer didn't fit on those below it, which have this many beads at all stations together.
@@ -32,13 +32,13 @@ pub fn smooth_stack(
   claim if succeeds { is_weld(result, seam, process) }
 
   first = stack(seam, layer_count, process, footholds, :careless)
-  if not surface.may_jump(first, seam, process)
-      and not surface.jumps_under_flush(first, seam, process) {
+  if not jumps.has_suspect_detour(first, seam, process)
+      and not jumps.has_certain_unlisted_jump(first, seam, process) {
     return first
   }
 
   mended = stack(seam, layer_count, process, footholds, :at_breakpoints) catch _ { none }
-  if mended is some(layers) and not surface.jumps_under_flush(layers, seam, process) {
+  if mended is some(layers) and not jumps.has_certain_unlisted_jump(layers, seam, process) {
     return layers
   }
 
@@ -47,7 +47,7 @@ pub fn smooth_stack(
     return mended else first
   }
 
-  if surface.jumps_under_flush(eased, seam, process) { mended else eased } else { eased }
+  if jumps.has_certain_unlisted_jump(eased, seam, process) { mended else eased } else { eased }
 }
 
 // If it's given each station's footholds, it ends every layer on one.
