@@ -6,6 +6,7 @@
 import ./beads { Count, Fill }
 import ./fit { Window }
 import ./groove { Height }
+import ./jumps
 import ./layer { Site }
 import ./process { Process }
 import ./seam { Distance }
@@ -90,26 +91,23 @@ fn best_route(
     return Route { count, top: own_top, cost: own_cost, from: 0 }
   }
 
-  // Most routes cost more than keeping the count would, or have no area in common with it. It's
-  // much quicker to see that than to look for a flush top.
+  // Most routes cost more than keeping the count would, and are skipped without finding a top.
   keeping =
     (earlier.first_where(route => route.count == count)?.cost else F64.infinity()) + own_cost
-  areas = process.areas(site.role)
 
   var best: Route? = none
   for from, route in earlier {
     is_change = route.count != count
     if is_change and route.cost + breakpoint_cost > keeping and best is not none { continue }
 
-    may_be_flush = not areas.layer_areas(route.count, count).is_empty()
-    var top = own_top, added = if is_change { step_cost + own_cost } else { own_cost }
-    if is_change
-        and may_be_flush
-        and site.flush_top(process, route.count, route.top, count) is some(flush) {
-      is_hidden = site.hides_jump(process, route.count, route.top, flush)
-      top = flush
-      added = (if is_hidden { hidden_jump_cost } else { breakpoint_cost })
-        + stretch_cost(site, top, count, process, spacing)
+    (top, added) = if is_change {
+      match jumps.change_at(site, process, route.count, route.top, count) {
+        :bridged(to) => (to, breakpoint_cost + stretch_cost(site, to, count, process, spacing))
+        :hidden_jump(to) => (to, hidden_jump_cost + stretch_cost(site, to, count, process, spacing))
+        :step => (own_top, step_cost + own_cost)
+      }
+    } else {
+      (own_top, own_cost)
     }
 
     cost = route.cost + added

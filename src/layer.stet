@@ -2,7 +2,7 @@
 import ./beads { Count, Fill }
 import ./fit { AreaRange, Band, Window, nearest_top }
 import ./groove { Groove, Height }
-import ./jumps { Move }
+import ./jumps { Care, Move }
 import ./process { BeadRange, Process, Role }
 import ./seam { Seam }
 
@@ -13,8 +13,9 @@ pub data Site {
   window: Window,
   role: Role,
   layers_above: Size,
+  neighbors: Neighbors,
+  care: Care = :careless,
   footholds: List<Band>? = none,  // If they're known, the top has to be on one.
-  neighbors: Neighbors? = none,   // If they're known, a change of count has to mind its jumps.
 }
 
 // How far away the stations on either side are.
@@ -62,41 +63,6 @@ pub fn Site.shared_top(self, process: Process, before: Count, after: Count) -> H
     (some(one), some(other)) => if (one - top).abs() <= (other - top).abs() { one } else { other }
     (one, other) => one else other
   }
-}
-
-// Returns a top at which the layer can change to `after` beads without a step, if it had `before`
-// beads up to `last_top` at the station before.
-pub fn Site.flush_top(
-  self,
-  process: Process,
-  before: Count,
-  last_top: Height,
-  after: Count,
-) -> Height? {
-  claim result is none or result == @shared_top(process, before, after)
-
-  top = try @shared_top(process, before, after)
-  near = @neighbors else return top
-  if Move(last_top, top, near.behind).is_too_far_for_flush() { return none }
-
-  detour = Move(try @top_for(process, after), top, min(near.behind, near.ahead))
-  if detour.is_too_far_for_detour() { none } else { top }
-}
-
-// Returns whether giving up `before` beads makes the layer jump to this flush top. Such a jump is
-// too small to be listed as a step.
-pub fn Site.hides_jump(
-  self,
-  process: Process,
-  before: Count,
-  last_top: Height,
-  top: Height,
-) -> Bool {
-  near = @neighbors else return false
-  if not Move(last_top, top, near.behind).is_too_far_for_wander() { return false }
-
-  // It's only the wander if the old count would have moved as far.
-  Move(@top_for(process, before) else last_top, top, near.behind).is_too_far_for_detour()
 }
 
 // Returns the most beads that may go on top of this layer, if there's a limit.
@@ -190,13 +156,13 @@ pub fn Layer.lay(sites: [Site], counts: [Count], process: Process) -> Layer? {
   var fills = List<Fill>()
   for index, site in sites {
     (before, count) = (counts[max(index - 1, 0)], counts[index])
-    flush = if before == count {
+    bridging = if before == count {
       none
     } else {
-      site.flush_top(process, before, fills[index - 1].top, count)
+      jumps.bridging_top(site, process, before, fills[index - 1].top, count)
     }
 
-    top = try (flush else site.top_for(process, count))
+    top = try (bridging else site.top_for(process, count))
     fills.push(Fill { bottom: site.bottom, top, count })
   }
 

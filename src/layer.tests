@@ -20,7 +20,7 @@ test "a breakpoint is flush if it can be, and otherwise a step" {
 // Returns the tops of a layer that minds its jumps, at stations that are `distance` apart.
 fn careful_tops(widths: [Int], counts: [Count], distance: Int) -> List<Height>? {
   neighbors = Neighbors { behind: distance, ahead: distance }
-  sites = square_sites(widths, 500).map(site => Site { ..site, neighbors })
+  sites = square_sites(widths, 500).map(site => Site { ..site, neighbors, care: :at_breakpoints })
   Layer.lay(sites, counts, samples.arc_process)?.fills.map(fill => fill.top)
 }
 
@@ -63,12 +63,11 @@ test "a layer leaves a whole number of beads for those above it" {
 
   groove = Groove { thickness: 7_500, root_face: 0, gap: 6_000, left_slope: 0, right_slope: 0 }
   window = Window { low: 1_500, aim: 3_000, high: 6_000 }
+  site = Site { ..square_sites([6], 0)[0], groove, window, role: :fill }
 
   // A level bead would leave 27 mm², which is too much for one bead and too little for two.
-  expect Site { groove, bottom: 0, window, role: :fill, layers_above: 1 }.top_for(process, 1)
-    == 3_167
-  expect Site { groove, bottom: 0, window, role: :fill, layers_above: 2 }.top_for(process, 1)
-    is none
+  expect Site { ..site, layers_above: 1 }.top_for(process, 1) == 3_167
+  expect Site { ..site, layers_above: 2 }.top_for(process, 1) is none
 }
 
 test "a layer ends on the nearest foothold that suits its beads" {

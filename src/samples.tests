@@ -1,7 +1,7 @@
 // What the tests of several modules start from.
 import ./fit { Window }
 import ./groove { Groove }
-import ./layer { Site }
+import ./layer { Neighbors, Site }
 import ./process { BeadRange, Process, RootPass }
 import ./seam { Joint }
 
@@ -48,5 +48,6 @@ pub fn square_sites(widths: [Int], slack: Int) -> List<Site> {
     window: Window { low: 2_000 - slack, aim: 2_000, high: 2_000 + slack },
     role: :cap,
     layers_above: 0,
+    neighbors: Neighbors { behind: 10_000, ahead: 10_000 },
   })
 }

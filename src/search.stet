@@ -4,13 +4,13 @@
 // those above it stuck. The second surveys the seam first and keeps to its footholds, which rules
 // that out. They may give different plans, so the order of their turns has to stay as it is.
 import ./groove { Groove }
+import ./jumps { smooth_stack }
 import ./layer { Layer }
 import ./levels
 import ./plan { NoPlan, is_weld }
 import ./process { Process }
 import ./seam { Seam }
 import ./sites { average_groove }
-import ./stacking { smooth_stack }
 import ./survey { Survey, footholds_for, require_fillable, require_root_fits }
 
 // Returns the layers of a weld, with the first number of them for which it finds one.

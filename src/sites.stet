@@ -1,12 +1,11 @@
 // Works out the room that a new layer has at each station, on top of those below it.
 import ./footholds { Footholds }
 import ./groove { Groove, Height }
-import ./jumps
+import ./jumps { Care }
 import ./layer { Neighbors, Site }
 import ./levels { may_span }
 import ./process { Process, Role }
 import ./seam { Seam, Station }
-import ./stacking { Care }
 
 // Returns the room for the next layer at each station.
 pub fn sites_on(
@@ -47,8 +46,8 @@ pub fn sites_on(
     window = levels.window(groove, bottom, level, role, layers_above, process)
       else panic("each layer leaves room for those above it")
     bands = footholds.map(known => known[index].within(window, layers_above))
-    neighbors = if care is :careless { none } else { neighbors_of(seam, index) }
-    Site { groove, bottom, window, role, layers_above, footholds: bands, neighbors }
+    neighbors = neighbors_of(seam, index)
+    Site { groove, bottom, window, role, layers_above, neighbors, care, footholds: bands }
   })
 
   if care is not :at_footholds_too { return sites }

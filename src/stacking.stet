@@ -2,56 +2,18 @@
 import ./counts
 import ./footholds { Footholds }
 import ./groove { Height }
-import ./jumps
+import ./jumps { Care }
 import ./layer { Layer }
 import ./plan { is_weld, keeps_to_process, lies_on }
 import ./process { Process }
 import ./seam { Seam }
 import ./sites { sites_on }
-import ./survey { footholds_for }
 
 // A layer didn't fit on those below it, which have this many beads at all stations together.
 pub data DeadEnd { beads: Int }
 
-// What a stack does to keep its tops from jumping.
-pub type Care =
-  | careless          // It takes a breakpoint to be flush at any top that suits both counts.
-  | at_breakpoints    // It goes by how far the top moves, there and on its way back.
-  | at_footholds_too  // It also eases each layer onto its footholds.
-
-// Stacks the layers, and stacks them again with more care if a top jumps. The careless stack comes
-// first, so that seeds with no jump keep their plans, and it's the only one whose failure counts.
-// So jumps never change the number of layers, or get a seam refused.
-pub fn smooth_stack(
-  seam: Seam,
-  layer_count: Int,
-  process: Process,
-  footholds: [Footholds]?,
-) -> List<Layer> {
-  require layer_count >= 1, process.root is none or layer_count >= 2
-  claim if succeeds { is_weld(result, seam, process) }
-
-  first = stack(seam, layer_count, process, footholds, :careless)
-  if not jumps.has_suspect_detour(first, seam, process)
-      and not jumps.has_certain_unlisted_jump(first, seam, process) {
-    return first
-  }
-
-  mended = stack(seam, layer_count, process, footholds, :at_breakpoints) catch _ { none }
-  if mended is some(layers) and not jumps.has_certain_unlisted_jump(layers, seam, process) {
-    return layers
-  }
-
-  known = footholds_for(seam, layer_count, process) catch _ { return mended else first }
-  eased = stack(seam, layer_count, process, known, :at_footholds_too) catch _ {
-    return mended else first
-  }
-
-  if jumps.has_certain_unlisted_jump(eased, seam, process) { mended else eased } else { eased }
-}
-
 // If it's given each station's footholds, it ends every layer on one.
-fn stack(
+pub fn stack(
   seam: Seam,
   layer_count: Int,
   process: Process,
