@@ -4,10 +4,10 @@ import ./audit
 import ./drawing_audit
 import ./recipes { Recipe }
 
-fn with_tool(scene: fn()) { scenarios.run(main, autostart: false, scene) }
+pub fn with_tool(scene: fn()) { scenarios.run(main, autostart: false, scene) }
 
 // A groove that's 6 mm wide all along, with two stations and the cap 6.5 mm up.
-const square = "--length 15 --thickness 5 --gap 6 --gap-wander 0 --bevel 0 --bevel-wander 0"
+pub const square = "--length 15 --thickness 5 --gap 6 --gap-wander 0 --bevel 0 --bevel-wander 0"
 
 test "a square groove's plan matches one worked out by hand" with scenarios {
   // The root is a mid-sized bead of 19 mm², which leaves 20 of the 39 mm² for the cap.
@@ -42,10 +42,10 @@ test "the CSV has a row for each bead at each station" with scenarios {
 }
 
 // These grooves don't wander, and their layers are all 3 mm thick, so each has only one plan.
-const fixed_layers =
+pub const fixed_layers =
   "--length 20 --gap-wander 0 --bevel 45 --bevel-wander 0 --min-layer 3 --max-layer 3"
 
-fn expect_report(arguments: Str, expected: Str) {
+pub fn expect_report(arguments: Str, expected: Str) {
   with_tool(() => {
     expect run_command(arguments) == CommandResult { stdout: expected }
   })
@@ -463,7 +463,7 @@ test "the largest width limit leaves a plan as it was" with scenarios {
 }
 
 // Runs the tool, and audits its output if it made a plan.
-fn run_audited(recipe: Recipe) -> CommandResult {
+pub fn run_audited(recipe: Recipe) -> CommandResult {
   ran = run_command("{recipe.arguments()} --csv beads.csv --svg plan.svg --all-sections")
   if ran.exit_code != 0 { return ran }
 
@@ -865,62 +865,6 @@ test "the seed picks the seam, and the wavelength stretches it" with scenarios {
   })
 }
 
-// Returns the lines above the tables, if `option` has this value in a recipe that sets the others.
-fn heading_with(option: Str, value: Int) -> Text {
-  var values = Map.of_pairs([
-    ("--length", "20"),
-    ("--gap-wander", "0"),
-    ("--root-min-area", "6"),
-    ("--root-max-area", "20"),
-    ("--cap-min-area", "11"),
-    ("--cap-max-area", "20"),
-  ])
-  values[option] = "{value}"
-  ran = run_command(values.map((name, given) => "{name} {given}").join(" "))
-  ran.stdout.cut_text("\n\n").0
-}
-
-test "each option in --help changes the heading, so that a printout gives its recipe"
-    with scenarios {
-  // The table shows the spacing, and the others aren't part of a recipe.
-  left_out = ["--spacing", "--csv", "--svg", "--all-sections", "--help"]
-  with_tool(() => {
-    for line in run_command("--help").stdout.lines() {
-      option = line.words().first_where(word => word.starts_with("--")) else continue
-      if left_out.has(option) { continue }
-
-      headings =
-        [2, 3, 6, 7, 20, 21].map(value => heading_with(option, value)).filter(text => text != "")
-      expect headings.size >= 2 and Set.of(headings).size == headings.size
-    }
-  })
-}
-
-test "a CSV that's sent to standard output comes before the table" with scenarios {
-  arguments = "{fixed_layers} --thickness 4 --root-face 0 --gap 4 --csv /dev/stdout"
-  expected = """
-    station,position_mm,gap_mm,left_bevel_deg,right_bevel_deg,layer,beads_in_layer,bead,area_mm2,bottom_mm,bottom_left_mm,bottom_right_mm,top_mm,top_left_mm,top_right_mm
-    0,0.000,4.000,45.00,45.00,1,1,1,21.00,0.000,-2.000,2.000,3.000,-5.000,5.000
-    0,0.000,4.000,45.00,45.00,2,2,1,17.50,3.000,-5.000,0.000,6.000,-6.000,0.000
-    0,0.000,4.000,45.00,45.00,2,2,2,17.50,3.000,0.000,5.000,6.000,0.000,6.000
-    1,20.000,4.000,45.00,45.00,1,1,1,21.00,0.000,-2.000,2.000,3.000,-5.000,5.000
-    1,20.000,4.000,45.00,45.00,2,2,1,17.50,3.000,-5.000,0.000,6.000,-6.000,0.000
-    1,20.000,4.000,45.00,45.00,2,2,2,17.50,3.000,0.000,5.000,6.000,0.000,6.000
-    Seam 1: 20 mm long in 4 mm plate, root face 0 mm, gap 4 ± 0 mm, bevels 45 ± 0°
-    Beads 16 to 22 mm², layers 3 to 3 mm thick (3 preferred), cap 1.5 to 3 mm high
-
-    Beads per station (L1 is the root layer, and * marks a breakpoint)
-    station   at mm  gap mm  left °  right °  L1   L2   beads  least mm²  most mm²  cap mm
-          0   0.000   4.000   45.00    45.00   1    2       3      17.50     21.00   2.000
-          1  20.000   4.000   45.00    45.00   1    2       3      17.50     21.00   2.000
-
-    Breakpoints
-    None: each layer keeps its count.
-
-    """
-  expect_report(arguments, expected)
-}
-
 test "the drawing has the key sections, or all of them if asked" with scenarios {
   with_tool(() => {
     expect run_command("{square} --spacing 1 --svg key.svg").exit_code == 0
@@ -933,143 +877,12 @@ test "the drawing has the key sections, or all of them if asked" with scenarios 
   })
 }
 
-test "the drawing doesn't replace the CSV" with scenarios {
-  with_tool(() => {
-    ran = run_command("{square} --csv out --svg ./out")
-    expect ran.exit_code == 2 and ran.stderr.contains("--csv and --svg are the same file")
-    expect (read_file("out") else "").starts_with("station,")
-  })
-}
-
-test "a new file that's named for both outputs ends up holding the CSV" with scenarios {
-  with_tool(() => {
-    ran = run_command("--csv plan.out --svg plan.out")
-    expect ran.exit_code == 2 and ran.stdout == "" and ran.stderr.contains("same file")
-
-    expect run_command("--csv beads.csv").exit_code == 0
-    expect read_file("plan.out") == read_file("beads.csv")
-  })
-}
-
-test "a file that's named for both outputs is left as it was" with scenarios {
-  with_tool(() => {
-    write_file("out", "last week's drawing")
-    ran = run_command("{square} --csv out --svg {each("out", "./out")}")
-    expect ran.exit_code == 2 and ran.stderr.contains("--csv and --svg are the same file")
-    expect ran.stdout == "" and read_file("out") == "last week's drawing"
-  })
-}
-
-test "a file that can't be saved is reported" with scenarios {
-  with_tool(() => {
-    expect run_command("--csv missing/beads.csv") == CommandResult {
-      exit_code: 3,
-      stderr: "groovefill: \"missing/beads.csv\": no such file or folder\n",
-    }
-  })
-}
-
 // Kept so that a seed goes on giving the seam and the plan that people have compared theirs with.
 const seed_4: Str = embed "../test/seed-4.txt"
 
 test "a seed always gives the same plan" with scenarios {
   with_tool(() => {
     expect run_command("--seed 4 --length 1000 --spacing 50") == CommandResult { stdout: seed_4 }
-  })
-}
-
-test "a groove that can't be filled gets a reason and no table" with scenarios {
-  with_tool(() => {
-    expect run_command("{square} --min-area 60 --max-area 70 --csv beads.csv") == CommandResult {
-      exit_code: 1,
-      stderr: "groovefill: found no plan: no layers of whole beads fill the groove at 0 mm along "
-        + "the seam. Try a wider range of areas, smaller beads or a wider range of layer thickness\n",
-    }
-
-    expect read_file("beads.csv") is none
-
-    ran = run_command("{square} --min-layer 5 --layer 5 --max-layer 5")
-    expect ran.exit_code == 1 and ran.stdout == ""
-    expect ran.stderr.contains("no whole number of layers")
-  })
-}
-
-test "a refusal names the place that can't be filled" with scenarios {
-  // Three single beads fill this groove at every station but those at 150 and 200 mm.
-  recipe = Recipe {
-    seed: 6,
-    length: 400.0,
-    spacing: 50.0,
-    thickness: 17.0,
-    gap_wander: 0.5,
-    bevel: 0.0,
-    bevel_wander: 0.0,
-    min_area: 20.0,
-    max_area: 23.0,
-    min_layer: 2.0,
-    max_reinforcement: 3.5,
-  }
-
-  with_tool(() => {
-    expect run_audited(recipe).stderr.contains(" at 150 mm along the seam")
-  })
-}
-
-// Each station can be filled, but the first only with three layers, and the last only with four.
-const layers_differ = Recipe {
-  seed: 9,
-  length: 400.0,
-  spacing: 50.0,
-  thickness: 11.0,
-  gap_wander: 0.5,
-  bevel: 0.0,
-  bevel_wander: 0.0,
-  min_area: 14.0,
-  max_area: 17.0,
-  min_layer: 2.0,
-  max_layer: 4.0,
-  cap_height: 1.0,
-  max_reinforcement: 2.5,
-}
-
-test "a refusal says if the stations need different numbers of layers" with scenarios {
-  with_tool(() => {
-    expect run_audited(layers_differ).stderr
-      .contains("no one number of layers fills the groove all the way from 0 to 400 mm")
-  })
-}
-
-test "a refusal says if the stations differ, though they're far apart" with scenarios {
-  arguments = "--seed 19 --length 400 --spacing 200 --thickness 12 --gap 5 --bevel 0 "
-    + "--bevel-wander 0 --min-area 17 --max-area 21"
-  with_tool(() => {
-    ran = run_command(arguments)
-    expect ran.exit_code == 1 and ran.stdout == ""
-    expect ran.stderr.contains(
-      "no one number of layers fills the groove all the way from 0 to 400 mm"
-    )
-  })
-}
-
-test "a refusal says if no whole number of layers ends in the cap" with scenarios {
-  with_tool(() => {
-    // Two layers end below the cap height, and three past the reinforcement.
-    ran = run_command("--thickness 10 --layer 5 --min-layer 5 --max-layer 5")
-    expect ran.exit_code == 1 and ran.stdout == ""
-    expect ran.stderr.contains("no whole number of layers")
-  })
-}
-
-test "a refusal says if the range of areas is too narrow to search" with scenarios {
-  with_tool(() => {
-    // A slice of one of these beads that's a micrometer high is 0.015 mm² or more.
-    ran = run_command("--min-area 100 --max-area {each("100", "100.01")} --gap 60")
-    expect ran.exit_code == 1 and ran.stdout == ""
-    expect ran.stderr.contains("--min-area and --max-area are too close together")
-
-    exact_cap = run_command("--cap-min-area 12 --cap-max-area 12")
-    expect exact_cap.exit_code == 1
-    expect exact_cap.stderr.contains("--cap-min-area and --cap-max-area, are too close together")
   })
 }
 
@@ -1121,92 +934,5 @@ test "neither a root pass nor an overlap gives way to the width limit" with scen
   with_tool(() => {
     ran = run_command("{arguments} --max-width 5")
     expect ran.exit_code == 1 and ran.stdout == "" and ran.stderr.contains(reason)
-  })
-}
-
-test "each kind of refusal names --max-width just if it's given" with scenarios {
-  (arguments, reason) = each(
-    ("{square} --min-layer 5 --layer 5 --max-layer 5", "no whole number of layers"),
-    ("{square} --min-layer 5 --layer 5 --max-layer 5 --cap-overlap 1", "as --cap-overlap needs"),
-    ("--root-min-area 90 --root-max-area 99", "root pass"),
-    ("{square} --min-area 60 --max-area 70", "no layers of whole beads"),
-    (layers_differ.arguments(), "no one number of layers"),
-    ("--min-area 100 --max-area 100.01 --gap 60", "too close together"),
-  )
-
-  with_tool(() => {
-    (plain, limited) = (run_command(arguments), run_command("{arguments} --max-width 1000"))
-    expect plain.stderr.contains(reason) and not plain.stderr.contains("--max-width")
-    expect limited.exit_code == 1 and limited.stdout == ""
-    expect limited.stderr.starts_with(plain.stderr.trim())
-      and limited.stderr.contains("--max-width")
-  })
-}
-
-table BadRecipe | arguments: Str   | message: Str {
-  no_spacing    | "--spacing 0"    | "--spacing: must be above 0"
-  negative_gap  | "--gap -1"       | "--gap: must be from 0 to 1000"
-  tall_face     | "--root-face 26" | "--root-face is above --thickness"
-  gap_closes    | "--gap 1"        | "--gap-wander is above --gap"
-  huge_gap      | "--gap 1000"     | "--gap and --gap-wander add up to more than 1000"
-  overhang      | "--bevel 3"      | "--bevel-wander is above --bevel"
-  flat_bevel    | "--bevel 79"     | "--bevel and --bevel-wander add up to more than 80"
-  no_bead       | "--min-area 0"   | "--min-area: must be above 0"
-  no_areas      | "--min-area 23"  | "--min-area is above --max-area"
-  thick_layer   | "--layer 7"      | "--layer isn't between --min-layer and --max-layer"
-  tall_cap      | "--cap-height 4" | "--cap-height is above --max-reinforcement"
-  no_drawing    | "--all-sections" | "--all-sections needs --svg"
-}
-
-const bad_procedures: List<(Text, Text)> = [
-  ("--root-min-area 6", "--root-min-area needs --root-max-area"),
-  ("--root-max-area 9", "--root-max-area needs --root-min-area"),
-  ("--root-min-area 9 --root-max-area 6", "--root-min-area is above --root-max-area"),
-  ("--root-min-area 0 --root-max-area 6", "--root-min-area: must be above 0"),
-  ("--root-min-layer 2", "--root-min-layer needs --root-min-area and --root-max-area"),
-  ("--root-max-layer 1", "--root-max-layer needs --root-min-area and --root-max-area"),
-  ("--root-min-area 6 --root-max-area 9 --root-min-layer 0", "--root-min-layer: must be above 0"),
-  ("--root-min-area 6 --root-max-area 9 --root-min-layer 7", "is above --root-max-layer"),
-  ("--root-min-area 6 --root-max-area 9 --root-max-layer 1", "--root-min-layer is above"),
-  ("--cap-overlap 1 --cap-height 0", "--cap-overlap needs a --cap-height above 0"),
-  ("--cap-overlap -1", "--cap-overlap: must be from 0 to 1000"),
-  ("--cap-overlap 1000.001", "--cap-overlap: must be from 0 to 1000"),
-  ("--cap-min-area 12", "--cap-min-area needs --cap-max-area"),
-  ("--cap-max-area 12", "--cap-max-area needs --cap-min-area"),
-  ("--cap-min-area 13 --cap-max-area 12", "--cap-min-area is above --cap-max-area"),
-  ("--cap-min-area 0 --cap-max-area 12", "--cap-min-area: must be above 0"),
-  ("--cap-min-area 1 --cap-max-area 100000.01", "--cap-max-area: must be above 0, and at most"),
-  ("--max-width 0", "--max-width: must be above 0, and at most 1000"),
-  ("--max-width -1", "--max-width: must be above 0, and at most 1000"),
-  ("--max-width 1000.001", "--max-width: must be above 0, and at most 1000"),
-  ("--max-width 6.0001", "--max-width"),
-  ("--max-width wide", "--max-width"),
-]
-
-test "a procedure that makes no sense is refused" with scenarios {
-  with_tool(() => {
-    for (arguments, message) in bad_procedures {
-      ran = run_command(arguments)
-      expect ran.exit_code == 2 and ran.stdout == ""
-      expect ran.stderr.contains(message)
-    }
-  })
-}
-
-test "a recipe that makes no sense is refused" with scenarios {
-  with_tool(() => {
-    for bad in BadRecipe.all {
-      ran = run_command(bad.arguments)
-      expect ran.exit_code == 2 and ran.stdout == ""
-      expect ran.stderr.contains(bad.message)
-    }
-  })
-}
-
-test "a reader that goes away ends the tool with 141" with scenarios {
-  with_tool(() => {
-    process = start_command("")
-    process.close_output()
-    expect process.wait_for_exit(1m) == 141
   })
 }
