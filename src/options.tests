@@ -1,6 +1,6 @@
 // The options that are refused, and how the others show in the heading.
-import server/scenarios { run_command }
-import ./main { with_tool }
+import server/scenarios { CommandResult, run_command }
+import ./main { changing_cap, with_tool }
 
 table BadRecipe | arguments: Str   | message: Str {
   no_spacing    | "--spacing 0"    | "--spacing: must be above 0"
@@ -90,5 +90,30 @@ test "each option in --help changes the heading, so that a printout gives its re
         [2, 3, 6, 7, 20, 21].map(value => heading_with(option, value)).filter(text => text != "")
       expect headings.size >= 2 and Set.of(headings).size == headings.size
     }
+  })
+}
+
+test "the heading ends its first line with the wavelength, unless that's 600" with scenarios {
+  expected = """
+    Seam 109: 300 mm long in 4.5 mm plate, root face 1.5 mm, gap 5 ± 1.5 mm, bevels 45 ± 0°, wavelength 580.5 mm
+    Beads 16 to 36 mm², layers 3 to 3 mm thick (3 preferred), cap 1.5 to 3 mm high
+    Beads at most 11 mm wide
+
+    Beads per station (L1 is the root layer, and * marks a breakpoint)
+    station    at mm  gap mm  left °  right °  L1   L2   beads  least mm²  most mm²  cap mm
+          0    0.000   5.690   45.00    45.00   1    2       3      16.41     19.32   1.500
+          1  100.000   4.919   45.00    45.00   1    1*      2      17.01     30.51   1.500
+          2  200.000   4.962   45.00    45.00   1    1       2      17.14     30.64   1.500
+          3  300.000   5.563   45.00    45.00   1    2*      3      16.22     18.94   1.500
+
+    Breakpoints
+    layer  station    at mm  from  to  surface
+       L2        1  100.000     2   1     step
+       L2        3  300.000     1   2    flush
+
+    """
+  with_tool(() => {
+    expect run_command("{changing_cap} --wavelength 580.5") == CommandResult { stdout: expected }
+    expect run_command("{changing_cap} --wavelength 600") == run_command(changing_cap)
   })
 }
