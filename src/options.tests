@@ -2,22 +2,20 @@
 import server/scenarios { CommandResult, run_command }
 import ./main { changing_cap, with_tool }
 
-table BadRecipe | arguments: Str   | message: Str {
-  no_spacing    | "--spacing 0"    | "--spacing: must be above 0"
-  negative_gap  | "--gap -1"       | "--gap: must be from 0 to 1000"
-  tall_face     | "--root-face 26" | "--root-face is above --thickness"
-  gap_closes    | "--gap 1"        | "--gap-wander is above --gap"
-  huge_gap      | "--gap 1000"     | "--gap and --gap-wander add up to more than 1000"
-  overhang      | "--bevel 3"      | "--bevel-wander is above --bevel"
-  flat_bevel    | "--bevel 79"     | "--bevel and --bevel-wander add up to more than 80"
-  no_bead       | "--min-area 0"   | "--min-area: must be above 0"
-  no_areas      | "--min-area 23"  | "--min-area is above --max-area"
-  thick_layer   | "--layer 7"      | "--layer isn't between --min-layer and --max-layer"
-  tall_cap      | "--cap-height 4" | "--cap-height is above --max-reinforcement"
-  no_drawing    | "--all-sections" | "--all-sections needs --svg"
-}
-
-const bad_procedures: List<(Text, Text)> = [
+// Each has the arguments, and a part of the message that they get.
+const bad_options: List<(Text, Text)> = [
+  ("--spacing 0", "--spacing: must be above 0"),
+  ("--gap -1", "--gap: must be from 0 to 1000"),
+  ("--root-face 26", "--root-face is above --thickness"),
+  ("--gap 1", "--gap-wander is above --gap"),
+  ("--gap 1000", "--gap and --gap-wander add up to more than 1000"),
+  ("--bevel 3", "--bevel-wander is above --bevel"),
+  ("--bevel 79", "--bevel and --bevel-wander add up to more than 80"),
+  ("--min-area 0", "--min-area: must be above 0"),
+  ("--min-area 23", "--min-area is above --max-area"),
+  ("--layer 7", "--layer isn't between --min-layer and --max-layer"),
+  ("--cap-height 4", "--cap-height is above --max-reinforcement"),
+  ("--all-sections", "--all-sections needs --svg"),
   ("--root-min-area 6", "--root-min-area needs --root-max-area"),
   ("--root-max-area 9", "--root-max-area needs --root-min-area"),
   ("--root-min-area 9 --root-max-area 6", "--root-min-area is above --root-max-area"),
@@ -42,22 +40,12 @@ const bad_procedures: List<(Text, Text)> = [
   ("--max-width wide", "--max-width"),
 ]
 
-test "a procedure that makes no sense is refused" with scenarios {
+test "options that make no sense are refused" with scenarios {
   with_tool(() => {
-    for (arguments, message) in bad_procedures {
+    for (arguments, message) in bad_options {
       ran = run_command(arguments)
       expect ran.exit_code == 2 and ran.stdout == ""
       expect ran.stderr.contains(message)
-    }
-  })
-}
-
-test "a recipe that makes no sense is refused" with scenarios {
-  with_tool(() => {
-    for bad in BadRecipe.all {
-      ran = run_command(bad.arguments)
-      expect ran.exit_code == 2 and ran.stdout == ""
-      expect ran.stderr.contains(bad.message)
     }
   })
 }
