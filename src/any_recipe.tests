@@ -3,19 +3,19 @@ import server/scenarios { read_file }
 import ./main { run_audited, with_tool }
 import ./recipes { Recipe }
 
-type Plate = Int where 8 <= it <= 30
-type RootFace = Int where 0 <= it <= 3
-type Bevel = Int where 15 <= it <= 45
-type LeastArea = Int where 8 <= it <= 16
-type AreaSpread = Int where 5 <= it <= 20
+type PlateMm = Int where 8 <= it <= 30
+type RootFaceMm = Int where 0 <= it <= 3
+type BevelDegrees = Int where 15 <= it <= 45
+type LeastAreaMm2 = Int where 8 <= it <= 16
+type AreaSpreadMm2 = Int where 5 <= it <= 20
 
 test "the output of any workable recipe keeps the spec's rules" (
   seed: u64,
-  plate: Plate,
-  root_face: RootFace,
-  bevel: Bevel,
-  least: LeastArea,
-  spread: AreaSpread,
+  plate: PlateMm,
+  root_face: RootFaceMm,
+  bevel: BevelDegrees,
+  least: LeastAreaMm2,
+  spread: AreaSpreadMm2,
 ) with scenarios {
   recipe = Recipe {
     seed,
@@ -30,29 +30,28 @@ test "the output of any workable recipe keeps the spec's rules" (
   with_tool(() => { expect run_audited(recipe).exit_code == 0 })
 }
 
-// Each of these is a number of thousandths of a millimeter, or hundredths of another unit.
-type Plates = Int where 1_000 <= it <= 20_000
-type Gaps = Int where 0 <= it <= 12_000
-type Heights = Int where 0 <= it <= 4_000
-type Bevels = Int where 0 <= it <= 4_000
-type Areas = Int where 0 <= it <= 1_500
+type PlateMicrometers = Int where 1_000 <= it <= 20_000
+type GapMicrometers = Int where 0 <= it <= 12_000
+type HeightMicrometers = Int where 0 <= it <= 4_000
+type BevelHundredths = Int where 0 <= it <= 4_000  // Of a degree.
+type AreaHundredths = Int where 0 <= it <= 1_500   // Of a mm².
 type Percent = Int where 0 <= it <= 100
 
 // A recipe with each limit given as a step from another, so that the tool accepts all of them.
 data AnyRecipe {
   seed: u64,
-  thickness: Plates,
+  thickness: PlateMicrometers,
   root_face: Percent,
-  gap: Gaps,
+  gap: GapMicrometers,
   gap_wander: Percent,
-  bevel: Bevels,
+  bevel: BevelHundredths,
   bevel_wander: Percent,
-  least_area: Areas,
-  area_spread: Areas,
-  least_layer: Heights,
-  layer_spreads: (Heights, Heights),
-  cap_height: Heights,
-  cap_spread: Heights,
+  least_area: AreaHundredths,
+  area_spread: AreaHundredths,
+  least_layer: HeightMicrometers,
+  layer_spreads: (HeightMicrometers, HeightMicrometers),
+  cap_height: HeightMicrometers,
+  cap_spread: HeightMicrometers,
 }
 
 fn AnyRecipe.recipe(self) -> Recipe {
@@ -79,12 +78,12 @@ fn AnyRecipe.recipe(self) -> Recipe {
 
 // The settings that a procedure may add to a recipe, given in the same way.
 data AnyProcedure {
-  root: ((Areas, Areas), Heights, Heights)?,
-  cap_areas: (Areas, Areas)?,
-  cap_overlap: Heights,
+  root: ((AreaHundredths, AreaHundredths), HeightMicrometers, HeightMicrometers)?,
+  cap_areas: (AreaHundredths, AreaHundredths)?,
+  cap_overlap: HeightMicrometers,
 }
 
-fn area_range(steps: (Areas, Areas)) -> (F64, F64) {
+fn area_range(steps: (AreaHundredths, AreaHundredths)) -> (F64, F64) {
   (F64(300 + steps.0) / 100.0, F64(300 + steps.0 + steps.1) / 100.0)
 }
 
@@ -127,12 +126,12 @@ test "any procedure gets a plan that keeps the rules, or a refusal and nothing e
   with_tool(() => expect_plan_or_refusal(procedure.added_to(drawn.recipe())))
 }
 
-type Widths = Int where 1 <= it <= 15_000
+type WidthMicrometers = Int where 1 <= it <= 15_000
 
 test "any width limit gets a plan that keeps the rules, or a refusal and nothing else" (
   drawn: AnyRecipe,
   procedure: AnyProcedure?,
-  width: Widths,
+  width: WidthMicrometers,
 ) with scenarios {
   plain = Recipe { ..drawn.recipe(), max_width: F64(width) / 1_000.0 }
   with_tool(() => expect_plan_or_refusal(procedure?.added_to(plain) else plain))
