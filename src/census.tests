@@ -7,7 +7,7 @@ import random
 import ./model
 import ./plan { Plan }
 import ./process { BeadRange, Process, RootPass }
-import ./samples
+import ./samples { default_joint }
 import ./seam { Joint }
 
 // Each column is a range to draw from, in millimeters or degrees.
@@ -109,17 +109,6 @@ fn census(recipe_for: fn(u64) -> (Joint, Process)) -> Census {
   }
 
   tally
-}
-
-const default_joint = Joint {
-  ..samples.joint,
-  length: 2_000_000,
-  spacing: 20_000,
-  wavelength: 600_000,
-  gap: 4_000,
-  gap_wander: 2_000,
-  bevel: 2_500,
-  bevel_wander: 500,
 }
 
 test "the default recipe" {

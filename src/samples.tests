@@ -2,8 +2,25 @@
 import ./fit { Window }
 import ./groove { Groove }
 import ./layer { Neighbors, Site }
+import ./options { Options }
 import ./process { BeadRange, Process, RootPass }
 import ./seam { Joint }
+
+// An empty command line, which leaves every other option at the tool's default.
+const no_options = Options {
+  max_width: none,
+  root_min_area: none,
+  root_max_area: none,
+  root_min_layer: none,
+  root_max_layer: none,
+  cap_min_area: none,
+  cap_max_area: none,
+  csv: none,
+  svg: none,
+  all_sections: false,
+}
+
+pub const default_joint = no_options.joint()
 
 pub const joint = Joint {
   length: 1_000_000,

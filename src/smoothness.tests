@@ -5,19 +5,10 @@
 import random
 import ./plan { Plan }
 import ./process { BeadRange, Process }
-import ./samples { arc_process }
+import ./samples { arc_process, default_joint }
 import ./seam { Joint }
 
-const fine_joint = Joint {
-  ..samples.joint,
-  length: 2_000_000,
-  spacing: 1_000,
-  wavelength: 600_000,
-  gap: 4_000,
-  gap_wander: 2_000,
-  bevel: 2_500,
-  bevel_wander: 500,
-}
+const fine_joint = Joint { ..default_joint, spacing: 1_000 }
 
 // Returns the stations that have no step, though some top moves there by `least` or more.
 fn unlisted_jumps(plan: Plan, least: Int) -> List<Int> {
