@@ -80,7 +80,7 @@ pub fn layer_counts(groove: Groove, process: Process) -> List<Int> {
 // Returns the lowest start that lets the cap keep, at every station, to a count that the narrowest
 // mouth allows. From any lower, its count would have to follow the mouth's width, often by steps.
 // It's the surface if no start will do, and 0 if there's no overlap to limit the count.
-pub fn lowest_cap_start(stations: [Station], process: Process) -> Height {
+fn lowest_cap_start(stations: [Station], process: Process) -> Height {
   beads = stations.filter_map(each => Role.cap.most_beads(each.groove)).min() else return 0
 
   var start: Height = 0
@@ -94,10 +94,57 @@ pub fn lowest_cap_start(stations: [Station], process: Process) -> Height {
   start
 }
 
+// What the layers' aims depend on, of the seam as a whole.
+pub type Overview { stations: [Station], average: Groove, cap_start: Height }
+
+pub fn Overview.new(stations: [Station], process: Process) -> Overview {
+  average = Groove {
+    ..stations[0].groove,
+    gap: stations.sum(each => each.groove.gap) / stations.size,
+    left_slope: stations.sum(each => each.groove.left_slope) / stations.size,
+    right_slope: stations.sum(each => each.groove.right_slope) / stations.size,
+  }
+
+  Overview { stations, average, cap_start: lowest_cap_start(stations, process) }
+}
+
+// What a layer's aim is wanted for.
+pub type Purpose = laying | checking_room
+
+// Says which layers aim higher for a width limit. A root pass is one bead, however high it is.
+//
+// The cap differs on purpose. It's laid aiming for the cap height, so that it's only higher at the
+// stations where its beads need that. But the check for room has to allow for that rise too.
+table is_raised_for_width(role: Role, purpose: Purpose) -> Bool {
+  :root(_) | _              => false
+  :fill    | _              => true
+  :cap     | :laying        => false
+  :cap     | :checking_room => true
+}
+
+// The height that a layer aims for all along the seam, and the one it would with no width limit.
+pub data Aim { level: Int, usual_level: Int }
+
+// `bottom` is the average height of what the layer lies on.
+pub fn Overview.aim(
+  self,
+  bottom: Height,
+  role: Role,
+  layers_above: Size,
+  process: Process,
+  purpose: Purpose,
+) -> Aim {
+  usual_level = level(@average, bottom, role, layers_above, process, @cap_start)
+  if not is_raised_for_width(role, purpose) { return Aim { level: usual_level, usual_level } }
+
+  raised = raised_for_width(usual_level, @stations, @average, bottom, role, process)
+  Aim { level: raised, usual_level }
+}
+
 // Returns the height that a layer should have all along the seam, if `layers_above` will follow it.
 // It takes an even share of the height that's left, adjusted so that the average groove holds a
 // whole number of mid-sized beads. That leaves the most room for the groove to wander.
-pub fn level(
+fn level(
   average: Groove,
   bottom: Height,
   role: Role,
@@ -125,7 +172,7 @@ pub fn level(
 // Returns the level, raised if the width limit calls for more beads than it has room for. Otherwise
 // the count would have to follow the groove's width. The count that the widest station needs should
 // fit at the narrowest too, or at least be mid-sized in the average groove.
-pub fn raised_for_width(
+fn raised_for_width(
   level: Int,
   stations: [Station],
   average: Groove,
@@ -133,7 +180,7 @@ pub fn raised_for_width(
   role: Role,
   process: Process,
 ) -> Int {
-  if process.max_width is none or role is :root(_) { return level }
+  if process.max_width is none { return level }
 
   narrowest =
     stations.min_by(each => each.groove.walls_at(bottom).width()) else panic("a seam has stations")
@@ -164,23 +211,17 @@ fn top_holding(groove: Groove, bottom: Height, high: Height, area: Int) -> Int {
 
 // Returns whether this many layers can each come as high as the width limit calls for. With more,
 // the upper ones are too thin for narrow beads, and get stuck or have steps.
-pub fn has_room_for_width(
-  stations: [Station],
-  average: Groove,
-  layer_count: Int,
-  process: Process,
-) -> Bool {
+pub fn has_room_for_width(stations: [Station], layer_count: Int, process: Process) -> Bool {
   if process.max_width is none { return true }
 
-  cap_start = lowest_cap_start(stations, process)
+  overview = Overview.new(stations, process)
   var bottom: Height = 0
   for index in 0..layer_count {
     (role, layers_above) = (process.role(index, layer_count), layer_count - index - 1)
-    usual = level(average, bottom, role, layers_above, process, cap_start)
-    raised = raised_for_width(usual, stations, average, bottom, role, process)
-    room = window(average, bottom, raised, role, layers_above, process)
+    aim = overview.aim(bottom, role, layers_above, process, :checking_room)
+    room = window(overview.average, bottom, aim.level, role, layers_above, process)
       else panic("each layer leaves room for those above it")
-    if raised > max(usual, room.high) { return false }
+    if aim.level > max(aim.usual_level, room.high) { return false }
     bottom = room.aim
   }
 

@@ -89,10 +89,22 @@ test "a level rises until the widest station's count fits all along, or is mid-s
   expect level_within(11_999, [7_000, 24_000]) == 2_000
 }
 
+test "a fill layer aims higher for narrow beads, and a cap only does so in the check for room" {
+  // Four beads in a 20 mm gap are at least 3.2 mm thick, and 2.85 mm is left up to the cap height.
+  (stations, process) = (square_stations([20_000]), Process { ..arc_process, max_width: 5_000 })
+  overview = Overview.new(stations, process)
+  expect overview.aim(8_650, :cap, 0, process, :laying).level == 11_500
+  expect overview.aim(8_650, :cap, 0, process, :checking_room).level == 11_850
+
+  purpose = each(Purpose.all)
+  expect overview.aim(0, :fill, 3, process, purpose) == Aim { level: 3_200, usual_level: 2_850 }
+  expect overview.aim(0, :root(root_pass), 3, process, purpose).level == 375
+}
+
 test "a number of layers has room just if each can be thick enough for narrow beads" {
   // Four beads in a 20 mm gap are at least 3.2 mm thick, and the weld is at most 13 mm high.
   (stations, process) = (square_stations([20_000]), Process { ..arc_process, max_width: 5_000 })
-  expect has_room_for_width(stations, stations[0].groove, 4, process)
-  expect not has_room_for_width(stations, stations[0].groove, 5, process)
-  expect has_room_for_width(stations, stations[0].groove, 5, arc_process)
+  expect has_room_for_width(stations, 4, process)
+  expect not has_room_for_width(stations, 5, process)
+  expect has_room_for_width(stations, 5, arc_process)
 }

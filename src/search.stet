@@ -3,14 +3,12 @@
 // There are two searches. The quick one stacks each number in turn, and can lay a layer that leaves
 // those above it stuck. The second surveys the seam first and keeps to its footholds, which rules
 // that out. They may give different plans, so the order of their turns has to stay as it is.
-import ./groove { Groove }
 import ./jumps { smooth_stack }
 import ./layer { Layer }
 import ./levels
 import ./plan { NoPlan, is_weld }
 import ./process { Process }
 import ./seam { Seam }
-import ./sites { average_groove }
 import ./survey { Survey, footholds_for, require_fillable, require_root_fits }
 
 // Returns the layers of a weld, with the first number of them for which it finds one.
@@ -25,7 +23,7 @@ pub fn find_layers(seam: Seam, process: Process, patience: Waste = usual_patienc
   }
 
   // The first stack suits most seams.
-  var quick = QuickSearch.new(seam, layer_counts)
+  var quick = QuickSearch.new(layer_counts)
   if quick.resume(seam, process, until: Waste { stacks: 1 }) is some(layers) { return layers }
 
   // These limits may only be met at the top of each stack, so see what's possible before making
@@ -59,21 +57,15 @@ fn Waste.has_reached(self, limit: Waste) -> Bool {
 
 // How far the quick search has come.
 type QuickSearch {
-  average: Groove,
   untried: Deque<Int>,    // Numbers of layers, in order of preference.
   postponed: Deque<Int>,  // Those that have too little room for narrow beads, and come last.
   waste: Waste,
 }
 
-fn QuickSearch.new(seam: Seam, layer_counts: [Int]) -> QuickSearch {
+fn QuickSearch.new(layer_counts: [Int]) -> QuickSearch {
   var untried = Deque<Int>()
   for count in layer_counts { untried.push_back(count) }
-  QuickSearch {
-    average: average_groove(seam.stations),
-    untried,
-    postponed: Deque(),
-    waste: Waste {},
-  }
+  QuickSearch { untried, postponed: Deque(), waste: Waste {} }
 }
 
 // Returns the first stack that makes a weld. It stops with none once the search as a whole has
@@ -97,7 +89,7 @@ fn QuickSearch.resume(edit self, seam: Seam, process: Process, until: Waste?) ->
 // Checking for room is slow on a thick plate, so a number is only checked when its turn comes.
 fn QuickSearch.next_layer_count(edit self, seam: Seam, process: Process) -> Int? {
   while @untried.pop_front() is some(count) {
-    if levels.has_room_for_width(seam.stations, @average, count, process) { return count }
+    if levels.has_room_for_width(seam.stations, count, process) { return count }
     @postponed.push_back(count)
   }
 

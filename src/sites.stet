@@ -1,11 +1,11 @@
 // Works out the room that a new layer has at each station, on top of those below it.
 import ./footholds { Footholds }
-import ./groove { Groove, Height }
+import ./groove { Height }
 import ./jumps { Care }
 import ./layer { Neighbors, Site }
-import ./levels { may_span }
+import ./levels { Overview, may_span }
 import ./process { Process, Role }
-import ./seam { Seam, Station }
+import ./seam { Seam }
 
 // Returns the room for the next layer at each station.
 pub fn sites_on(
@@ -34,16 +34,11 @@ pub fn sites_on(
 
   stations = seam.stations
   average_bottom = bottoms.sum() / bottoms.size
-  cap_start = levels.lowest_cap_start(stations, process)
-  average = average_groove(stations)
-  var level = levels.level(average, average_bottom, role, layers_above, process, cap_start)
-  if role is :fill {
-    level = levels.raised_for_width(level, stations, average, average_bottom, role, process)
-  }
+  aim = Overview.new(stations, process).aim(average_bottom, role, layers_above, process, :laying)
 
   sites = List.filled_by(stations.size, index => {
     (groove, bottom) = (stations[index].groove, bottoms[index])
-    window = levels.window(groove, bottom, level, role, layers_above, process)
+    window = levels.window(groove, bottom, aim.level, role, layers_above, process)
       else panic("each layer leaves room for those above it")
     bands = footholds.map(known => known[index].within(window, layers_above))
     neighbors = neighbors_of(seam, index)
@@ -64,14 +59,5 @@ fn neighbors_of(seam: Seam, station: Size) -> Neighbors {
   Neighbors {
     behind: seam.distance_to(max(station, 1)),
     ahead: seam.distance_to(min(station + 1, seam.stations.size - 1)),
-  }
-}
-
-pub fn average_groove(stations: [Station]) -> Groove {
-  Groove {
-    ..stations[0].groove,
-    gap: stations.sum(each => each.groove.gap) / stations.size,
-    left_slope: stations.sum(each => each.groove.left_slope) / stations.size,
-    right_slope: stations.sum(each => each.groove.right_slope) / stations.size,
   }
 }
