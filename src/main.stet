@@ -3,46 +3,17 @@
 // Generates a seam from a seed and a joint recipe, plans the beads that fill its groove, and prints
 // the plan. It exits with 1 if it finds no plan, 2 for a wrong option, and 3 if output was lost.
 import cli
-import file_details
 import io
 import system
 import ./bead_list
 import ./drawing
 import ./options { Options }
-import ./plan { Plan }
+import ./output_files {
+  Clash, is_table_file, require_apart_from_each_other, require_apart_from_table,
+}
+import ./plan { NoPlan, Plan }
 import ./report
 import ./seam
-
-type SameFile {}
-
-fn require_different_files(options: Options) {
-  if options.csv is some(csv) and options.svg is some(svg) {
-    if io.is_same_file(svg.path(), csv.path()) { fail SameFile {} }
-  }
-}
-
-// Output that's saved under one of these names joins that stream, and replaces nothing.
-const stream_names: List<Text> = [
-  "/dev/stdout", "/dev/fd/1", "/proc/self/fd/1",
-  "/dev/stderr", "/dev/fd/2", "/proc/self/fd/2",
-]
-
-// Returns whether this is the regular file that the table goes to, by a name other than a stream's.
-fn is_table_file(file: cli.File) -> Bool uses files.read {
-  path = file.path()
-  if stream_names.has(file.text()) or not io.is_same_file(path, "/dev/stdout") { return false }
-
-  is_link = file_details.metadata(path, follow: false) is some(own) and own.kind is :link
-  if is_link and stream_names.has(file_details.link_target(path).utf8_lossy()) { return false }
-
-  io.stat(path) is some(found) and found.kind is :file
-}
-
-fn option_replacing_table(options: Options) -> Str? {
-  if options.csv is some(file) and is_table_file(file) { return "--csv" }
-  if options.svg is some(file) and is_table_file(file) { return "--svg" }
-  none
-}
 
 // The table comes last, so that the files are saved even if its reader stops early.
 fn write_out(plan: Plan, options: Options) {
@@ -53,18 +24,24 @@ fn write_out(plan: Plan, options: Options) {
     }
   }
 
-  require_different_files(options)
+  require_apart_from_each_other(options)
   if options.csv is some(file) {
     io.save_or_print(file.path(), add => bead_list.write(plan, add))
   }
 
   if options.svg is some(file) {
     // Two names can only be compared once the file exists, and the CSV may have just made it.
-    require_different_files(options)
+    require_apart_from_each_other(options)
     io.save_or_print(file.path(), add => add(drawing.draw(plan, options.all_sections)))
   }
 
   io.with_stdout(add => add(report.text(plan)))
+}
+
+fn plan_and_write(options: Options) {
+  require_apart_from_table(options)
+  planned = Plan.new(seam.generate(options.joint(), options.seed), options.process())
+  write_out(planned, options)
 }
 
 fn main() -> u8 {
@@ -92,21 +69,13 @@ fn main() -> u8 {
   }
 
   options = cli.read<Options>("groovefill") catch e { return cli.report(e) }
-  clash = option_replacing_table(options) catch e { return io.report(3, "groovefill: {e}") }
-  if clash is some(option) {
-    problem = system.unquoted_line("{option} is the file that standard output goes to")
-    return cli.report(cli.invalid("groovefill", problem))
-  }
-
-  (joint, process) = (options.joint(), options.process())
-  planned = Plan.new(seam.generate(joint, options.seed), process) catch e {
-    reason = report.explain(e, joint, process)
-    return io.report(1, "groovefill: found no plan: {system.unquoted_line(reason)}")
-  }
-
-  write_out(planned, options) catch e {
+  plan_and_write(options) catch e {
     return match e {
-      SameFile(_) => cli.report(cli.invalid("groovefill", "--csv and --svg are the same file"))
+      NoPlan(failure) => {
+        reason = report.explain(failure, options.joint(), options.process())
+        io.report(1, "groovefill: found no plan: {system.unquoted_line(reason)}")
+      }
+      Clash(clash) => cli.report(cli.invalid("groovefill", clash.message))
       io.Error(lost) => io.report(3, "groovefill: {lost}")
     }
   }
