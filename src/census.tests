@@ -40,8 +40,7 @@ fn Family.recipe(self, seed: u64) -> (Joint, Process) {
 
   (min_area, cap_height) = (draw(edit rng, (6, 20), 1_000_000), draw(edit rng, (0, 2), 1_000))
   process = Process {
-    min_area,
-    max_area: min_area * (115 + rng.below(60)) / 100,
+    fill_areas: BeadRange { min_area, max_area: min_area * (115 + rng.below(60)) / 100 },
     layer: draw(edit rng, (2, 4), 1_000),
     min_layer: draw(edit rng, (1, 2), 1_000),
     max_layer: draw(edit rng, (4, 8), 1_000),

@@ -1,6 +1,7 @@
 import ./fit { Band }
 import ./groove { Groove }
 import ./layer { Layer }
+import ./process { BeadRange }
 import ./samples { arc_process, square_sites }
 
 // A level layer is 2 mm high, so three beads suit a width of 24 to 33 mm, and four 32 to 44 mm.
@@ -47,7 +48,12 @@ test "a count is found if only a foothold far from the aim suits it" {
 
 test "a count is found if only one far from the ideal is narrow enough" {
   // Three beads would be mid-sized, but six are needed.
-  process = Process { ..arc_process, min_area: 5_000_000, max_area: 33_000_000, max_width: 5_000 }
+  process = Process {
+    ..arc_process,
+    fill_areas: BeadRange { min_area: 5_000_000, max_area: 33_000_000 },
+    max_width: 5_000,
+  }
+
   expect choose(square_sites([30], 0), process, 10_000) == [6]
 }
 

@@ -8,8 +8,7 @@ const square = Groove { thickness: 11_000, root_face: 0, gap: 8_000, left_slope:
 
 const tight = Process {
   ..arc_process,
-  min_area: 11_000_000,
-  max_area: 13_000_000,
+  fill_areas: BeadRange { min_area: 11_000_000, max_area: 13_000_000 },
   min_layer: 2_000,
   max_layer: 3_500,
   max_reinforcement: 2_500,
@@ -95,8 +94,10 @@ test "a height is a foothold just if a layer leads from it to another" (
   }
 
   process = Process {
-    min_area: 1_000_000 * (6 + limits[0]),
-    max_area: 1_000_000 * (6 + limits[0]) + 500_000 * (1 + limits[1]),
+    fill_areas: BeadRange {
+      min_area: 1_000_000 * (6 + limits[0]),
+      max_area: 1_000_000 * (6 + limits[0]) + 500_000 * (1 + limits[1]),
+    },
     layer: 3_000,
     min_layer: 600 + 200 * limits[2],
     max_layer: 3_000 + 300 * limits[3],

@@ -44,7 +44,11 @@ test "a layer sinks to keep its beads narrow enough, and only the new count has 
     groove: Groove { ..square.groove, left_slope: 100_000, right_slope: 100_000 },
   }
 
-  process = Process { ..samples.arc_process, min_area: 10_000_000, max_area: 30_000_000 }
+  process = Process {
+    ..samples.arc_process,
+    fill_areas: BeadRange { min_area: 10_000_000, max_area: 30_000_000 },
+  }
+
   expect site.top_for(Process { ..process, max_width: 14_000 }, 1) == 2_000
   expect site.top_for(Process { ..process, max_width: 13_999 }, 1) == 1_999
   expect site.top_for(Process { ..process, max_width: 12_999 }, 1) is none
@@ -56,7 +60,7 @@ test "a layer leaves a whole number of beads for those above it" {
   // The groove is 6 mm wide, and the cap has to be just 7.5 mm up, so the weld is 45 mm².
   process = Process {
     ..samples.arc_process,
-    max_area: 26_000_000,
+    fill_areas: BeadRange { min_area: 16_000_000, max_area: 26_000_000 },
     cap_height: 0,
     max_reinforcement: 0,
   }

@@ -37,7 +37,7 @@ pub fn possible_layer_counts(groove: Groove, process: Process) -> u64 {
   highest = (groove.thickness + process.max_reinforcement) / step
   areas = List.filled_by(highest + 1, level => groove.area_below(level * step))
 
-  fill = BeadRange { min_area: process.min_area, max_area: process.max_area }
+  fill = process.fill_areas
   cap = process.cap_areas else fill
   mouth = groove.walls_at(groove.thickness).width()
 

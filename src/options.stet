@@ -114,27 +114,28 @@ pub fn Options.joint(self) -> Joint {
 
 pub fn Options.process(self) -> Process {
   Process {
-    min_area: @min_area.units * area_step,
-    max_area: @max_area.units * area_step,
+    fill_areas: bead_range(@min_area, @max_area),
     layer: @layer.units,
     min_layer: @min_layer.units,
     max_layer: @max_layer.units,
     cap_height: @cap_height.units,
     max_reinforcement: @max_reinforcement.units,
     root: @root_pass(),
-    cap_areas: bead_range(@cap_min_area, @cap_max_area),
+    cap_areas: @cap_areas(),
     max_width: @max_width.map(width => width.units),
   }
 }
 
 fn Options.root_pass(self) -> RootPass? {
   RootPass {
-    areas: try bead_range(@root_min_area, @root_max_area),
+    areas: bead_range(try @root_min_area, try @root_max_area),
     min_layer: (@root_min_layer else @min_layer).units,
     max_layer: (@root_max_layer else @max_layer).units,
   }
 }
 
-fn bead_range(least: BeadArea?, most: BeadArea?) -> BeadRange? {
-  BeadRange { min_area: (try least).units * area_step, max_area: (try most).units * area_step }
+fn Options.cap_areas(self) -> BeadRange? { bead_range(try @cap_min_area, try @cap_max_area) }
+
+fn bead_range(least: BeadArea, most: BeadArea) -> BeadRange {
+  BeadRange { min_area: least.units * area_step, max_area: most.units * area_step }
 }

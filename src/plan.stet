@@ -93,7 +93,7 @@ pub proof fn other_layers_keep_their_limits(plan: Plan, layer: Size, station: Si
   claim if layer == plan.layers.size - 1 and process.cap_areas is some(own) {
     fill.count * own.min_area <= area <= fill.count * own.max_area
   } else {
-    fill.count * process.min_area <= area <= fill.count * process.max_area
+    fill.count * process.fill_areas.min_area <= area <= fill.count * process.fill_areas.max_area
   }
 }
 

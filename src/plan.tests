@@ -29,7 +29,11 @@ test "a square groove takes a stack of single beads" {
 
 test "another number of layers is tried if the preferred one doesn't fit" {
   // Four beads of 23 mm² would pass the reinforcement.
-  process = Process { ..arc_process, min_area: 23_000_000, max_area: 25_000_000 }
+  process = Process {
+    ..arc_process,
+    fill_areas: BeadRange { min_area: 23_000_000, max_area: 25_000_000 },
+  }
+
   expect plan_for(square, process).layers.size == 3
 }
 
@@ -98,8 +102,7 @@ fn tight_recipe(edit rng: random.Rng) -> (Seam, Process) {
 
   (min_area, cap_height) = (1_000_000 * (6 + rng.below(20)), 500 * rng.below(5))
   process = Process {
-    min_area,
-    max_area: min_area + 1_000_000 * (1 + rng.below(5)),
+    fill_areas: BeadRange { min_area, max_area: min_area + 1_000_000 * (1 + rng.below(5)) },
     layer: 3_000,
     min_layer: 1_000 + 500 * rng.below(4),
     max_layer: 3_000 + 500 * rng.below(6),
@@ -247,7 +250,8 @@ test "turning to the second search early loses no plan, and changes no refusal" 
     process = if rng.below(2) == 0 {
       tight
     } else {
-      Process { ..tight, max_area: tight.min_area + 10_000 * rng.below(3) }
+      max_area = tight.fill_areas.min_area + 10_000 * rng.below(3)
+      Process { ..tight, fill_areas: BeadRange { ..tight.fill_areas, max_area } }
     }
 
     hurried: NoPlan? = {

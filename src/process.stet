@@ -29,8 +29,7 @@ pub fn Role.most_beads(self, groove: Groove) -> Int? {
 }
 
 pub data Process {
-  min_area: BeadArea,
-  max_area: BeadArea,
+  fill_areas: BeadRange,  // For every layer that has no range of its own.
   layer: LayerThickness,  // The thickness that the planner prefers.
   min_layer: LayerThickness,
   max_layer: LayerThickness,
@@ -39,7 +38,7 @@ pub data Process {
   root: RootPass? = none,
   cap_areas: BeadRange? = none,  // The final layer's, if it has its own.
   max_width: BeadWidth? = none,  // Between a bead's two top corners, in any layer.
-} where min_area <= max_area, min_layer <= layer <= max_layer, cap_height <= max_reinforcement
+} where min_layer <= layer <= max_layer, cap_height <= max_reinforcement
 
 // Returns the role of the layer at `index`, counting up from 0, in a weld of `layer_count` layers.
 pub fn Process.role(self, index: Int, layer_count: Int) -> Role {
@@ -51,7 +50,7 @@ pub fn Process.areas(self, role: Role) -> BeadRange {
   match role {
     :root(pass) => pass.areas
     :cap if @cap_areas is some(own) => own
-    else => BeadRange { min_area: @min_area, max_area: @max_area }
+    else => @fill_areas
   }
 }
 

@@ -35,8 +35,7 @@ pub const joint = Joint {
 }
 
 pub const arc_process = Process {
-  min_area: 16_000_000,
-  max_area: 22_000_000,
+  fill_areas: BeadRange { min_area: 16_000_000, max_area: 22_000_000 },
   layer: 3_000,
   min_layer: 1_500,
   max_layer: 6_500,

@@ -64,7 +64,9 @@ test "a cap lies on the plates, whether it starts in the groove or at the surfac
 
 test "the shades span the range of areas" {
   expect shade(16_000_000, arc_process) == 0 and shade(22_000_000, arc_process) == 4
-  expect shade(16_000_000, Process { ..arc_process, max_area: 16_000_000 }) == 0
+
+  one_area = BeadRange { min_area: 16_000_000, max_area: 16_000_000 }
+  expect shade(16_000_000, Process { ..arc_process, fill_areas: one_area }) == 0
 }
 
 test "the shades span the cap's range too" {

@@ -55,7 +55,7 @@ test "no top jumps without a step where the areas of two counts just meet" {
   for seed in 0..100 {
     expect_smooth(
       Joint { ..fine_joint, thickness },
-      Process { ..arc_process, min_area: 15_000_000, max_area },
+      Process { ..arc_process, fill_areas: BeadRange { min_area: 15_000_000, max_area } },
       u64(seed),
     )
   }
@@ -81,8 +81,7 @@ test "no top jumps without a step in varied procedures" {
     (least, cap_least) = (1_000_000 * (10 + rng.below(10)), 1_000_000 * (10 + rng.below(10)))
     process = Process {
       ..arc_process,
-      min_area: least,
-      max_area: least * (15 + rng.below(10)) / 12,
+      fill_areas: BeadRange { min_area: least, max_area: least * (15 + rng.below(10)) / 12 },
       cap_areas: BeadRange { min_area: cap_least, max_area: cap_least * (15 + rng.below(10)) / 12 },
       max_width: if rng.below(3) == 0 { none } else { 5_000 + 250 * rng.below(20) },
     }
@@ -106,8 +105,7 @@ test "a fill layer doesn't jump to make room for a cap whose breakpoint is flush
   }
 
   process = Process {
-    min_area: 15_000_000,
-    max_area: 22_500_000,
+    fill_areas: BeadRange { min_area: 15_000_000, max_area: 22_500_000 },
     layer: 3_900,
     min_layer: 1_200,
     max_layer: 5_000,
