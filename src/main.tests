@@ -101,6 +101,19 @@ test "the drawing has the key sections, or all of them if asked" with scenarios 
   })
 }
 
+const readme: Str = embed "../README.md"
+
+test "the README's first plan is what the tool prints" with scenarios {
+  arguments = "--seed 44 --thickness 12 --gap 8 --gap-wander 4 --length 500 --spacing 100"
+  with_tool(() => {
+    ran = run_command(arguments)
+    expect ran.exit_code == 0
+    expect readme.contains(
+      "out/groovefill {arguments}\n\nIt prints this:\n\n```text\n{ran.stdout}```"
+    )
+  })
+}
+
 // Kept so that a seed goes on giving the seam and the plan that people have compared theirs with.
 const seed_4: Str = embed "../test/seed-4.txt"
 
