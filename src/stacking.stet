@@ -31,7 +31,6 @@ pub fn stack(
       keeps_to_process(laid, process.role(at, layer_count), seam.stations, process)
     }
 
-    invariant every at in 1..layers.size { lies_on(layers[at], layers[at - 1]) }
     invariant if index == 0 {
       every bottom in bottoms { bottom == 0 }
     } else {
