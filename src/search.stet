@@ -27,8 +27,8 @@ pub fn find_layers(seam: Seam, process: Process, patience: Waste = usual_patienc
   if quick.resume(seam, process, until: Waste { stacks: 1 }) is some(layers) { return layers }
 
   // These limits may only be met at the top of each stack, so see what's possible before making
-  // more. A survey refuses a seam that has no plan. Only with a width limit does it also rule out
-  // numbers of layers, since that changes the waste, and so which search gives the plan.
+  // more. Without a width limit, the survey may only refuse the seam. Skipping numbers of layers
+  // there too would change the waste, and so which search gives the plan.
   if process.max_width is not none {
     quick.keep_only(Survey.new(seam, layer_counts, process).layer_counts)
   } else if process.cap_areas is not none or seam.joint.cap_overlap > 0 {
