@@ -91,7 +91,7 @@ fn Move.is_too_far_for_wander(self) -> Bool { @height >= wander_limit(@distance)
 fn Move.is_too_far_for_detour(self) -> Bool { @height > detour_limit(@distance) }
 
 // A flush breakpoint accounts for a move of up to its limit, and the groove may wander the same way
-// at the same station. Only a move that's more than both together has to be a jump.
+// at the same station. So only a move that's more than both together is taken for certain.
 fn Move.is_certain_jump(self) -> Bool { @height > flush_limit(@distance) + wander_limit(@distance) }
 
 // Returns whether a layer's own top moves suspiciously at, or just after, a breakpoint that suits
